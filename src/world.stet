@@ -1,0 +1,175 @@
+// Where everyone is, and what you have done to them. Only `act` changes what's yours.
+import arrays
+import ./clock { Time }
+import ./map { Place, distance }
+import ./plot { Scene }
+import ./troupe { Actor }
+
+pub const arm_room = 4
+pub const pies_per_lunch = 3
+pub const distraction_turns = 9
+
+const actor_count = Actor.all.size
+
+// Something that you can do in one turn.
+pub type Action =
+  | wait
+  | walk(Place)
+  | carry(Actor)
+  | put_down(Actor)
+  | befriend(Actor)
+  | dismiss(Actor)
+  | distract(Actor)
+  | eat
+  | volunteer(Scene)
+
+pub type Refusal =
+  | no_road
+  | not_here(Actor)
+  | already_carried(Actor)
+  | arms_full(Actor)
+  | not_carried(Actor)
+  | already_friend(Actor)
+  | no_pie(Actor)
+  | not_friend(Actor)
+  | not_at_inn
+  | no_hero(Scene)
+  | not_on_stage(Scene)
+
+// The ways in which you're keeping an actor from the narrator.
+pub data Hold { is_carried: Bool = false, is_friend: Bool = false, distracted_until: Int = 0 }
+
+pub data Player {
+  place: Place = :racecourse,
+  pies: Size = 1,
+  holds: [Hold; actor_count] = [Hold {}; actor_count],
+  volunteered_for: Scene? = none,
+  deeds: List<Action> = [],
+}
+
+pub type World {
+  pub readonly now: Time = clock.opening,
+  pub readonly player: Player = Player {},
+  places: [Place; actor_count],
+}
+  // Whoever comes along with you is where you are, and nowhere else.
+  claim every actor: Actor {
+    if comes_along(actor, @player.holds[Int(actor)]) { @places[Int(actor)] == @player.place }
+  }
+  // Nothing but your own action changes you, your holds, or the place of anyone that you hold.
+  claim every pub method except [act] { leaves_you_alone(old self, self) }
+
+pub spec fn leaves_you_alone(before: World, after: World) -> Bool {
+  after.player == before.player and every actor: Actor {
+    if not before.is_free(actor) { after.place_of(actor) == before.place_of(actor) }
+  }
+}
+
+pub spec fn nobody_outruns_you(before: World, after: World) -> Bool {
+  every actor: Actor { distance(before.place_of(actor), after.place_of(actor)) <= 1 }
+}
+
+pub fn World.new() -> World {
+  World { places: arrays.filled_by<actor_count, Place>(at => Actor.all[at].home) }
+}
+
+pub fn World.place_of(self, actor: Actor) -> Place { @places[Int(actor)] }
+
+pub fn World.hold_on(self, actor: Actor) -> Hold { @player.holds[Int(actor)] }
+
+pub fn World.is_here(self, actor: Actor) -> Bool { @place_of(actor) == @player.place }
+
+pub fn World.is_distracted(self, actor: Actor) -> Bool { @now < @hold_on(actor).distracted_until }
+
+pub fn World.is_free(self, actor: Actor) -> Bool {
+  hold = @hold_on(actor)
+  not (hold.is_carried or hold.is_friend or @is_distracted(actor))
+}
+
+pub fn World.carried(self) -> List<Actor> { Actor.all.filter(actor => @hold_on(actor).is_carried) }
+
+pub fn World.friends(self) -> List<Actor> { Actor.all.filter(actor => @hold_on(actor).is_friend) }
+
+// A befriended prop is loyal, but has no legs.
+pub fn comes_along(actor: Actor, hold: Hold) -> Bool {
+  hold.is_carried or (hold.is_friend and actor.kind is :creature)
+}
+
+// Returns why you can't do this now, or none if you can.
+pub fn World.refusal(self, action: Action) -> Refusal? {
+  match action {
+    :walk(place) if distance(@player.place, place) != 1 => :no_road
+    :put_down(actor) if not @hold_on(actor).is_carried => :not_carried(actor)
+    :dismiss(actor) if not @hold_on(actor).is_friend => :not_friend(actor)
+    :carry(actor) | :befriend(actor) | :dismiss(actor) | :distract(actor) if not @is_here(actor) =>
+      :not_here(actor)
+    :carry(actor) if @hold_on(actor).is_carried => :already_carried(actor)
+    :carry(actor) if @carried().sum(other => other.bulk) + actor.bulk > arm_room =>
+      :arms_full(actor)
+    :befriend(actor) if @hold_on(actor).is_friend => :already_friend(actor)
+    :befriend(actor) if @player.pies == 0 => :no_pie(actor)
+    :eat if @player.place is not :inn => :not_at_inn
+    :volunteer(scene) if not scene.parts.has(:hero) => :no_hero(scene)
+    :volunteer(scene) if @player.place != scene.stage => :not_on_stage(scene)
+    else => none
+  }
+}
+
+pub fn World.act(edit self, action: Action) {
+  claim fails == ((old self).refusal(action) is not none)
+  claim if fails { self == old self } else { is_done(action, self) }
+  claim @now == old @now and nobody_outruns_you(old self, self)
+
+  if @refusal(action) is some(refusal) { fail refusal }
+  match action {
+    :wait => {}
+    :walk(place) => @walk(place)
+    :carry(actor) => @player.holds[Int(actor)].is_carried = true
+    :put_down(actor) => @player.holds[Int(actor)].is_carried = false
+    :befriend(actor) => {
+      @player.pies -= 1
+      @player.holds[Int(actor)].is_friend = true
+    }
+    :dismiss(actor) => @player.holds[Int(actor)].is_friend = false
+    :distract(actor) => @player.holds[Int(actor)].distracted_until = @now + distraction_turns
+    :eat => @player.pies = pies_per_lunch
+    :volunteer(scene) => @player.volunteered_for = scene
+  }
+
+  @player.deeds.push(action)
+}
+
+// Whether the world shows that you took this action.
+pub spec fn is_done(action: Action, world: World) -> Bool {
+  match action {
+    :wait => true
+    :walk(place) => world.player.place == place
+    :carry(actor) => world.hold_on(actor).is_carried and world.is_here(actor)
+    :put_down(actor) => not world.hold_on(actor).is_carried
+    :befriend(actor) => world.hold_on(actor).is_friend
+    :dismiss(actor) => not world.hold_on(actor).is_friend
+    :distract(actor) => world.is_distracted(actor)
+    :eat => world.player.pies == pies_per_lunch
+    :volunteer(scene) => world.player.volunteered_for == scene
+  }
+}
+
+fn World.walk(edit self, place: Place) {
+  @places = arrays.filled_by<actor_count, Place>(
+    at => if comes_along(Actor.all[at], @player.holds[at]) { place } else { @places[at] }
+  )
+  @player.place = place
+}
+
+// Lets a turn pass, in which each free actor travels one road toward their goal.
+pub fn World.pass_turn(edit self, goal_of: fn(Actor) -> Place) {
+  require @now < clock.closing
+  claim @now == old @now + 1 and nobody_outruns_you(old self, self)
+
+  @places = arrays.filled_by<actor_count, Place>(at => {
+    actor = Actor.all[at]
+    if @is_free(actor) { @places[at].toward(goal_of(actor)) } else { @places[at] }
+  })
+
+  @now += 1
+}
