@@ -13,7 +13,7 @@ pub spec fn is_distinct(cast: [Performer]) -> Bool {
   }
 }
 
-spec fn agree_before(role: Int, cast: [Performer], other: [Performer]) -> Bool {
+pub spec fn agree_before(role: Int, cast: [Performer], other: [Performer]) -> Bool {
   0 <= role <= cast.size and role <= other.size and every i in 0..role { cast[i] == other[i] }
 }
 

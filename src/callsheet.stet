@@ -1,0 +1,85 @@
+// Decides who would play a scene, as things stand.
+import ./casting
+import ./clock
+import ./map { distance }
+import ./plot { Part, Scene }
+import ./troupe { Performer }
+import ./world { World }
+
+// A cast has a performer for each of the scene's parts, in the same order.
+pub type Casting = cast(List<Performer>) | short(Shortage)
+
+pub type Shortage = nobody_for(Part) | too_few
+
+// The spec's rule, written apart from the code that applies it.
+pub spec fn may_play(world: World, scene: Scene, part: Part, performer: Performer) -> Bool {
+  plot.is_able(performer, part) and match performer {
+    :you => world.player.volunteered_for == scene and world.player.place == scene.stage
+    :actor(actor) => not world.hold_on(actor).is_carried
+      and not world.hold_on(actor).is_friend
+      and world.hold_on(actor).distracted_until <= world.now
+      and world.now + distance(world.place_of(actor), scene.stage) <= clock.curtain(scene)
+  }
+}
+
+pub spec fn is_fair(world: World, scene: Scene, cast: [Performer]) -> Bool {
+  cast.size == scene.parts.size
+    and casting.is_distinct(cast)
+    and every role in 0..cast.size { may_play(world, scene, scene.parts[role], cast[role]) }
+}
+
+// A lower rank is better, and you come before all of your understudies.
+spec fn rank(part: Part, performer: Performer) -> Int {
+  :actor(actor) = performer else return -1
+  plot.talent_for(part).find(actor) else plot.talent_for(part).size
+}
+
+// At the first role where two casts of this scene differ, `cast` has the better performer.
+pub spec fn is_best(scene: Scene, cast: [Performer], other: [Performer]) -> Bool {
+  cast.size == scene.parts.size == other.size and every role in 0..cast.size {
+    if casting.agree_before(role, cast, other) {
+      rank(scene.parts[role], cast[role]) <= rank(scene.parts[role], other[role])
+    }
+  }
+}
+
+pub fn cast_scene(world: World, scene: Scene) -> Casting {
+  claim if result is :cast(cast) { is_fair(world, scene, cast) }
+  claim every other: List<Performer> {
+    if is_fair(world, scene, other) { result is :cast(_) }
+  }
+
+  claim if result is :short(:nobody_for(part)) {
+    scene.parts.has(part) and every anyone: Performer { not may_play(world, scene, part, anyone) }
+  }
+
+  shortlists = scene.parts.map(part => shortlist(world, scene, part))
+  if casting.best_cast(shortlists) is some(cast) { return :cast(cast) }
+  role = shortlists.find_where(performers => performers.is_empty()) else return :short(:too_few)
+  :short(:nobody_for(scene.parts[role]))
+}
+
+// Returns everyone who could play the part by the time that the curtain rises, best first.
+fn shortlist(world: World, scene: Scene, part: Part) -> List<Performer> {
+  claim every performer: Performer {
+    result.has(performer) == may_play(world, scene, part, performer)
+  }
+
+  claim every later in 0..result.size {
+    every earlier in 0..later { rank(part, result[earlier]) < rank(part, result[later]) }
+  }
+
+  var performers = List<Performer>()
+  if part is :hero and world.player.volunteered_for == scene and world.player.place == scene.stage {
+    performers.push(:you)
+  }
+
+  turns_left = clock.curtain(scene) - world.now
+  for actor in plot.talent_for(part) {
+    if world.is_free(actor) and distance(world.place_of(actor), scene.stage) <= turns_left {
+      performers.push(:actor(actor))
+    }
+  }
+
+  performers
+}
