@@ -1,0 +1,88 @@
+// Runs the epic: sends the cast toward the next scene, and plays or drops it on the hour.
+import ./callsheet { Casting }
+import ./clock
+import ./map { Place }
+import ./plot { Scene }
+import ./troupe { Actor, Performer }
+import ./world as stage { Action, World }
+
+pub type Epic {
+  pub readonly world: World,
+  // How each scene so far was cast. A scene that was short of players was dropped.
+  pub readonly record: List<Casting> = [],
+}
+  // Every scene is settled when its curtain is due, and none before.
+  claim @record.size == @world.now / clock.turns_per_hour
+  // History is never rewritten.
+  claim every method { @record.starts_with(old @record) }
+
+pub fn Epic.new() -> Epic { Epic { world: World.new() } }
+
+// Returns none once the epic is over.
+pub fn Epic.next_scene(self) -> Scene? { clock.next_scene(@world.now) }
+
+// Takes your action, and then lets the narrator make the best of it.
+pub fn Epic.take_turn(edit self, action: Action) {
+  require @world.now < clock.closing
+  claim fails == ((old @world).refusal(action) is not none)
+  claim if fails { self == old self }
+  claim if succeeds {
+    @world.now == old @world.now + 1 and stage.is_done(action, @world)
+  }
+
+  claim stage.nobody_outruns_you(old @world, @world)
+
+  @world.act(action)
+  @narrate()
+}
+
+fn Epic.narrate(edit self) {
+  require @world.now < clock.closing
+  claim stage.leaves_you_alone(old @world, @world)
+  claim every scene: Scene {
+    if @world.now == clock.curtain(scene) { is_settled_fairly(@world, scene, @record[Int(scene)]) }
+  }
+
+  scene = @next_scene() else panic("there's a scene to come until closing time")
+  called = callsheet.cast_scene(@world, scene)
+  before = copy @world
+  @world.pass_turn(actor => if is_called(called, actor) {
+    scene.stage
+  } else {
+    before.place_of(actor)
+  })
+
+  if @world.now == clock.curtain(scene) { @record.push(settle(@world, scene)) }
+}
+
+// Whoever can be cast with no time left is on the stage already.
+fn settle(world: World, scene: Scene) -> Casting {
+  proved require world.now == clock.curtain(scene)
+  claim is_settled_fairly(world, scene, result)
+
+  callsheet.cast_scene(world, scene)
+}
+
+fn is_called(called: Casting, actor: Actor) -> Bool {
+  called is :cast(cast) and cast.has(:actor(actor))
+}
+
+// A scene is played by the best fair cast, all of whom are on its stage. It's dropped only if no
+// cast would be fair.
+spec fn is_settled_fairly(world: World, scene: Scene, outcome: Casting) -> Bool {
+  match outcome {
+    :cast(cast) => callsheet.is_fair(world, scene, cast)
+      and every performer in cast { place_of(world, performer) == scene.stage }
+      and every other: List<Performer> {
+        if callsheet.is_fair(world, scene, other) { callsheet.is_best(scene, cast, other) }
+      }
+    :short(_) => every other: List<Performer> { not callsheet.is_fair(world, scene, other) }
+  }
+}
+
+spec fn place_of(world: World, performer: Performer) -> Place {
+  match performer {
+    :you => world.player.place
+    :actor(actor) => world.place_of(actor)
+  }
+}

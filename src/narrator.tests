@@ -1,0 +1,57 @@
+import ./plays
+
+test "the quest goes on without you" {
+  epic = plays.finished([:walk(:inn)])
+  expect epic.record.size == 9
+  expect epic.record[0] == :cast([:actor(:ostrich), :actor(:goat)])
+  expect epic.record.all(outcome => outcome is :cast(cast) and not cast.has(:you))
+  expect epic.world.player.place == :inn
+}
+
+test "the cast walks to the stage, and the rest stay put" {
+  epic = plays.after([:wait])
+  expect epic.world.place_of(:goat) == :bridge
+  expect epic.world.place_of(:wheelbarrow) == :market
+}
+
+test "a scene that can't be cast is dropped, and later ones are still played" {
+  epic = plays.heckled()
+  expect epic.record[Int(Scene.prophecy)] == :short(:nobody_for(:hero))
+  expect epic.record[Int(Scene.riddle)] is :cast(_)
+}
+
+test "taking the Steed at the last moment calls in whoever is a road away" {
+  epic = plays.after([:distract(:ostrich), :wait, :carry(:goat)])
+  expect epic.record == [:cast([:actor(:squire), :actor(:troll)])]
+}
+
+test "a hero who turns up for everything gets the epic as written" {
+  var epic = Epic.new()
+  for scene in Scene.all {
+    for place in epic.world.player.place.route(scene.stage) { epic.take_turn(:walk(place)) }
+    if scene.parts.has(:hero) { epic.take_turn(:volunteer(scene)) }
+    while epic.next_scene() == scene { epic.take_turn(:wait) }
+    expect epic.record.last() == :cast(scene.parts.map(part => part.original()))
+  }
+}
+
+test "a cast that you leave alone arrives in time" (seed: u32) {
+  _ = plays.play_at_random(seed, (_, _, now) => {
+    scene = now.next_scene() else return
+    if callsheet.cast_scene(now.world, scene) is not :cast(_) { return }
+    var later = copy now
+    while later.next_scene() == scene { later.take_turn(:wait) }
+    expect later.record[Int(scene)] is :cast(_)
+  })
+}
+
+test "you only appear in scenes that you asked for" (seed: u32) {
+  var asked = List<Scene>()
+  epic = plays.play_at_random(seed, (_, action, _) => {
+    if action is :volunteer(scene) { asked.push(scene) }
+  })
+
+  for scene in Scene.all {
+    if epic.record[Int(scene)] is :cast(cast) and cast.has(:you) { expect asked.has(scene) }
+  }
+}

@@ -1,0 +1,76 @@
+// Helpers for tests that play the epic.
+import random
+import ./callsheet
+import ./map { Direction }
+import ./narrator { Epic }
+import ./plot { Scene }
+import ./troupe { Actor }
+import ./world { Action, World }
+
+// Takes the actions in order.
+pub fn after(actions: [Action]) -> Epic {
+  var epic = Epic.new()
+  for action in actions { epic.take_turn(action) }
+  epic
+}
+
+// Takes the actions, and then waits out the day.
+pub fn finished(actions: [Action]) -> Epic {
+  var epic = after(actions)
+  while epic.next_scene() is not none { epic.take_turn(:wait) }
+  epic
+}
+
+fn legal_actions(epic: Epic) -> List<Action> {
+  var actions: List<Action> = [:wait, :eat]
+  if epic.next_scene() is some(scene) {
+    actions.append([:volunteer(scene), :walk(epic.world.player.place.toward(scene.stage))])
+  }
+
+  for direction in Direction.all {
+    if epic.world.player.place.neighbor(direction) is some(place) { actions.push(:walk(place)) }
+  }
+
+  for actor in Actor.all {
+    actions.append([
+      :carry(actor),
+      :put_down(actor),
+      :befriend(actor),
+      :dismiss(actor),
+      :distract(actor),
+    ])
+  }
+
+  actions.retain(action => epic.world.refusal(action) is none)
+  actions
+}
+
+// Plays a whole day at random, and shows each turn to `check`, with the epic before and after.
+pub fn play_at_random(seed: u32, check: fn(Epic, Action, Epic)) -> Epic {
+  var epic = Epic.new(), rng = random.new(seed)
+  while epic.next_scene() is not none {
+    before = copy epic
+    action = rng.choice(legal_actions(epic)) else panic("you can always wait")
+    epic.take_turn(action)
+    check(before, action, epic)
+  }
+
+  epic
+}
+
+// Plays a day as someone who hurries to each stage, and distracts whoever turns up to play there.
+pub fn heckled() -> Epic {
+  var epic = Epic.new()
+  while epic.next_scene() is some(scene) { epic.take_turn(heckle(epic.world, scene)) }
+  epic
+}
+
+fn heckle(world: World, scene: Scene) -> Action {
+  if world.player.place != scene.stage { return :walk(world.player.place.toward(scene.stage)) }
+  :cast(cast) = callsheet.cast_scene(world, scene) else return :wait
+  for performer in cast {
+    if performer is :actor(actor) and world.is_here(actor) { return :distract(actor) }
+  }
+
+  :wait
+}
