@@ -1,0 +1,113 @@
+// Reads a line that the player typed.
+import ./map { Direction, Place }
+import ./troupe { Actor }
+
+// Something that you can do to an actor.
+pub type Verb = examine | talk | carry | put_down | befriend | dismiss | distract | ride | taste
+
+pub type Command =
+  | look
+  | map
+  | plot
+  | troupe
+  | inventory
+  | help
+  | quit
+  | wait
+  | nap
+  | lunch
+  | perform
+  | go(Place)
+  | head(Direction)
+  | seek(Actor)
+  | apply(Verb, Actor)
+
+pub type Confusion = unknown_verb | no_destination | no_actor | several_actors
+
+const fillers: [Str] = [
+  "the", "a", "an", "my", "some", "to", "at", "for", "until", "on", "in", "into", "up", "off",
+  "down", "away", "around", "back", "please",
+]
+
+pub fn parse(line: Str) -> Command {
+  words = meaningful_words(line)
+  if whole_phrase(words.join(" ")) is some(command) { return command }
+  [first, ..] = words else fail Confusion.unknown_verb
+  rest = words[1..]
+  if first is "go" | "walk" | "run" | "visit" | "wander" | "find" {
+    return destination(rest.join(" ")) else fail Confusion.no_destination
+  }
+
+  if verb_named(first) is some(verb) { return :apply(verb, object(rest)) }
+  if Actor.from_name(words.join(" ")) is some(actor) { return :apply(:examine, actor) }
+  destination(words.join(" ")) else fail Confusion.unknown_verb
+}
+
+fn meaningful_words(line: Str) -> List<Text> {
+  var words = List<Text>()
+  for typed in line.lower_ascii().words() {
+    word = typed.trim_chars(ascii_set(".,!?\"'"))
+    if not word.is_empty() and not fillers.has(word) { words.push(word) }
+  }
+
+  words
+}
+
+fn whole_phrase(phrase: Str) -> Command? {
+  match phrase {
+    "" | "look" | "l" => :look
+    "map" | "m" => :map
+    "plot" | "news" | "scenes" | "time" => :plot
+    "who" | "cast" | "troupe" => :troupe
+    "inventory" | "inv" | "i" | "friends" | "look me" | "x me" => :inventory
+    "help" | "h" => :help
+    "quit" | "q" | "exit" | "ballad" => :quit
+    "wait" | "z" => :wait
+    "nap" | "take nap" | "sleep" | "watch" | "watch scene" | "wait scene" | "wait curtain" => :nap
+    "lunch" | "eat" | "go lunch" | "eat lunch" | "have lunch" | "get lunch" | "get pies" => :lunch
+    "perform" | "act" | "volunteer" | "play hero" | "be hero" => :perform
+    else => none
+  }
+}
+
+fn verb_named(word: Str) -> Verb? {
+  match word {
+    "examine" | "x" | "look" | "l" | "where" => :examine
+    "talk" | "speak" | "ask" | "greet" => :talk
+    "carry" | "take" | "get" | "grab" | "pick" | "steal" | "kidnap" => :carry
+    "drop" | "put" => :put_down
+    "befriend" | "feed" | "give" => :befriend
+    "dismiss" | "release" | "send" => :dismiss
+    "distract" | "heckle" => :distract
+    "ride" | "mount" => :ride
+    "eat" => :taste
+    else => none
+  }
+}
+
+fn destination(phrase: Str) -> Command? {
+  if Place.from_name(phrase) is some(place) { return :go(place) }
+  if Actor.from_name(phrase) is some(actor) { return :seek(actor) }
+  match phrase {
+    "north" | "n" => :head(:north)
+    "east" | "e" => :head(:east)
+    "south" | "s" => :head(:south)
+    "west" | "w" => :head(:west)
+    "lake" => :go(:pond)
+    "woods" | "forest" => :go(:wood)
+    "pub" | "tavern" => :go(:inn)
+    else => none
+  }
+}
+
+// In "distract the dragon with the mop", the object is the dragon.
+fn object(words: [Text]) -> Actor {
+  var named = List<Actor>()
+  for word in words {
+    if word == "with" and not named.is_empty() { break }
+    if Actor.from_name(word) is some(actor) { named.push_unique(actor) }
+  }
+
+  if named.size > 1 { fail Confusion.several_actors }
+  named.first() else fail Confusion.no_actor
+}
