@@ -11,6 +11,16 @@ pub type Casting = cast(List<Performer>) | short(Shortage)
 
 pub type Shortage = nobody_for(Part) | too_few
 
+pub data Role { part: Part, performer: Performer }
+
+pub fn Role.is_understudy(self) -> Bool { @performer != @part.original() }
+
+// Pairs each of the scene's parts with its performer. A scene that can't be cast has no roles.
+pub fn Casting.roles(self, scene: Scene) -> List<Role> {
+  :cast(cast) = self else return []
+  List.filled_by(cast.size, at => Role { part: scene.parts[at], performer: cast[at] })
+}
+
 // The spec's rule, written apart from the code that applies it.
 pub spec fn may_play(world: World, scene: Scene, part: Part, performer: Performer) -> Bool {
   plot.is_able(performer, part) and match performer {

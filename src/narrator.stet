@@ -1,5 +1,5 @@
 // Runs the epic: sends the cast toward the next scene, and plays or drops it on the hour.
-import ./callsheet { Casting }
+import ./callsheet { Casting, Role }
 import ./clock
 import ./map { Place }
 import ./plot { Scene }
@@ -20,6 +20,12 @@ pub fn Epic.new() -> Epic { Epic { world: World.new() } }
 
 // Returns none once the epic is over.
 pub fn Epic.next_scene(self) -> Scene? { clock.next_scene(@world.now) }
+
+// Returns the roles in the next scene, as it's cast now.
+pub fn Epic.call_sheet(self) -> List<Role> {
+  scene = @next_scene() else return []
+  callsheet.cast_scene(@world, scene).roles(scene)
+}
 
 // Takes your action, and then lets the narrator make the best of it.
 pub fn Epic.take_turn(edit self, action: Action) {

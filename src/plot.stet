@@ -27,6 +27,8 @@ pub table Scene | numeral: Str | title: Str         | stage: Place | parts: [Par
   coronation    | "IX"         | "The Coronation"   | :castle      | [:hero, :captive, :mentor, :diadem]
 }
 
+pub fn Scene.heading(self) -> Text { "Scene {@numeral}, {@title}" }
+
 // The actors who are able to play a part, best first. Nobody else can play it, except that you can
 // play the Hero.
 pub table talent_for(part: Part) -> [Actor] {

@@ -1,6 +1,7 @@
 // Everyone and everything that the narrator can cast. Props count as actors, since the narrator
 // can't afford to tell them apart.
 import ./map { Place }
+import ./page
 
 pub type Kind = creature | prop
 
@@ -41,3 +42,6 @@ pub fn Performer.title(self) -> Text {
     :actor(actor) => actor.title()
   }
 }
+
+// Names the actors as in "the goat, the goose and the mop".
+pub fn titles(actors: [Actor]) -> Text { page.listing(actors.map(actor => actor.title())) }

@@ -1,0 +1,140 @@
+// What the player can look at. None of it takes any time.
+import ./callsheet { Casting, Role }
+import ./clock
+import ./map { Direction, Place, distance }
+import ./narrator { Epic }
+import ./page { Page, capitalize, labeled, listing }
+import ./plot { Part, Scene }
+import ./troupe { Actor, Performer, titles }
+
+table scenery(place: Place) -> Str {
+  :tower      => "It has four hundred steps on the inside and, it turns out, a ramp at the back."
+  :cave       => "Dread drips from the roof. Someone has put down a saucer to catch it."
+  :castle     => "The front is magnificent. The back is held up by two planks."
+  :wood       => "It is dark and trackless, apart from the picnic area."
+  :bridge     => "It spans a chasm of terrible renown, about knee deep."
+  :market     => "Nothing in the plot happens here, and everyone looks very well on it."
+  :pond       => "The script calls it the Lake of Sorrows. The ducks call it a pond."
+  :racecourse => "There is bunting, a grandstand, and a dent in the turf of about your size."
+  :inn        => "The Second Helping has a fire, a free table, and lunch at all hours."
+}
+
+pub fn look(epic: Epic, edit page: Page) {
+  place = epic.world.player.place
+  page.say("You are {place.located()}. {scenery(place)}")
+
+  var sentences = List<Text>()
+  around = Actor.all.filter(
+    actor => epic.world.is_here(actor) and not epic.world.hold_on(actor).is_carried
+  )
+  if not around.is_empty() {
+    sentences.push("You see {listing(around.map(actor => introduce(epic, actor)))}.")
+  }
+
+  roads =
+    Direction.all.filter_map(way => place.neighbor(way).map(to => "{way.name} to the {to.name}"))
+  sentences.push("Roads lead {listing(roads)}.")
+  page.say_all(sentences)
+}
+
+fn introduce(epic: Epic, actor: Actor) -> Text {
+  activity = occupation(epic, actor) else return actor.title()
+  "{actor.title()} ({activity})"
+}
+
+// Returns none for an actor with nothing to do.
+fn occupation(epic: Epic, actor: Actor) -> Text? {
+  hold = epic.world.hold_on(actor)
+  if hold.is_carried { return "in your arms" }
+  if hold.is_friend { return "your friend" }
+  if epic.world.is_distracted(actor) {
+    return "distracted until {clock.show(hold.distracted_until)}"
+  }
+
+  sheet = epic.call_sheet()
+  role = try sheet.first_where(role => role.performer == :actor(actor))
+  "cast as {role.part.title}"
+}
+
+pub fn examine(epic: Epic, actor: Actor, edit page: Page) {
+  parts = Part.all.filter(part => plot.is_able(:actor(actor), part)).map(part => "{part.title}")
+  page.say_all([
+    "{capitalize(introduce(epic, actor))} is {epic.world.place_of(actor).located()}.",
+    "Able to play: {listing(parts)}.",
+  ])
+}
+
+pub fn inventory(epic: Epic, edit page: Page) {
+  carried = epic.world.carried()
+  friends = epic.world.friends()
+  var sentences: List<Text> = ["You have {epic.world.player.pies.with_noun("pie", "pies")}."]
+  sentences.push(
+    if carried.is_empty() { "Your arms are empty." } else { "You are carrying {titles(carried)}." }
+  )
+  if not friends.is_empty() { sentences.push("You are friends with {titles(friends)}.") }
+  page.say_all(sentences)
+}
+
+pub fn who(epic: Epic, edit page: Page) {
+  var lines = List<Text>()
+  for place in Place.all {
+    there = Actor.all.filter(actor => epic.world.place_of(actor) == place)
+    var names = there.map(actor => introduce(epic, actor))
+    if place == epic.world.player.place { names.insert(0, "you") }
+    lines.append(
+      labeled("  {place.name}", 14, if names.is_empty() { "nobody" } else { listing(names) })
+    )
+  }
+
+  page.block(lines)
+}
+
+pub fn chart(epic: Epic, edit page: Page) {
+  var lines = List<Text>()
+  for row in Place.all.chunks(3) {
+    if not lines.is_empty() { lines.push("     |".pad_end(20).repeat(3).trim_end()) }
+    cells = row.map(place => {
+      you = if place == epic.world.player.place { " @" } else { "" }
+      stage = if epic.next_scene()?.stage == place { " *" } else { "" }
+      label = "{place.name}{you}{stage} "
+      if place.column < 2 { label.pad_end(19, '-') } else { label }
+    })
+
+    lines.push("   {cells.join(" ").trim_end()}")
+  }
+
+  page.block(lines)
+  page.say("@ is you, and * is the next scene. Each road takes ten minutes.")
+}
+
+pub fn program(epic: Epic, edit page: Page) {
+  var lines = List<Text>()
+  for at, scene in Scene.all {
+    state = if epic.record.get(at) is some(outcome) {
+      if outcome is :cast(_) { "Played by {billing(outcome.roles(scene))}." } else { "DROPPED." }
+    } else if epic.next_scene() == scene {
+      sheet = epic.call_sheet()
+      if sheet.is_empty() { "Next, but it has no cast." } else { "Next, with {billing(sheet)}." }
+    } else {
+      "Needs {listing(scene.parts.map(part => "{part.title}"))}."
+    }
+
+    label = clock.show(clock.curtain(scene)).pad_start(7)
+    lines.append(labeled(label, 9, "{scene.heading()}, {scene.stage.located()}. {state}"))
+  }
+
+  page.block(lines)
+}
+
+// Lists roles as in "the ostrich as the Hero and the goat as the Noble Steed".
+pub fn billing(roles: [Role]) -> Text {
+  listing(roles.map(role => "{role.performer.title()} as {role.part.title}"))
+}
+
+// Returns the line that stands in for a prompt.
+pub fn status(epic: Epic, scene: Scene) -> Text {
+  place = epic.world.player.place
+  stage = if place == scene.stage { "here" } else { scene.stage.located() }
+  curtain = clock.show(clock.curtain(scene))
+  "[{clock.show(epic.world.now)}, {place.located()}. Scene {scene.numeral} is {stage} at {curtain}.]"
+}
