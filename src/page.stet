@@ -21,6 +21,9 @@ pub fn Page.block(edit self, lines: [Text]) {
   @lines.push("")
 }
 
+// Adds the line that the player types under.
+pub fn Page.prompt(edit self, line: Str) { @lines.push(line) }
+
 // Returns the page as one line, for finding a phrase wherever it was wrapped.
 pub fn Page.unwrapped(self) -> Text { @lines.join(" ").words().list().join(" ") }
 

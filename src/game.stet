@@ -1,0 +1,117 @@
+// Answers each line that the player types.
+import ./clock
+import ./commands { Command, Confusion, Verb }
+import ./map { Place }
+import ./narrator { Epic }
+import ./page { Page, capitalize }
+import ./replies
+import ./troupe { Actor }
+import ./views
+import ./world { Action }
+
+const lunch_turns = 3
+
+pub type Game { pub readonly epic: Epic }
+
+pub fn Game.new() -> Game { Game { epic: Epic() } }
+
+pub fn Game.is_over(self) -> Bool { @epic.next_scene() is none }
+
+pub fn Game.opening(self) -> Page {
+  var page = Page()
+  replies.prologue(edit page)
+  views.look(@epic, edit page)
+  @sign_off(edit page)
+  page
+}
+
+pub fn Game.respond(edit self, line: Str) -> Page {
+  require not @is_over()
+
+  var page = Page()
+  @obey(commands.parse(line), edit page) catch Confusion(confusion) {
+    page.say(replies.confused(confusion))
+  }
+
+  @sign_off(edit page)
+  page
+}
+
+fn Game.sign_off(self, edit page: Page) {
+  scene = @epic.next_scene() else return page.say("THE END")
+  page.prompt(views.status(@epic, scene))
+}
+
+fn Game.obey(edit self, command: Command, edit page: Page) {
+  scene = @epic.next_scene() else panic("the game is over")
+  here = @epic.world.player.place
+  turns_left = clock.curtain(scene) - @epic.world.now
+  match command {
+    :look => views.look(@epic, edit page)
+    :map => views.chart(@epic, edit page)
+    :plot => views.program(@epic, edit page)
+    :troupe => views.who(@epic, edit page)
+    :inventory => views.inventory(@epic, edit page)
+    :help => replies.help(edit page)
+    :quit => {
+      page.say("You take the rest of the day off. The quest goes on regardless.")
+      while not @is_over() {
+        @epic.take_turn(:wait) catch _ { panic("you can always wait") }
+      }
+    }
+    :wait => {
+      page.say("Ten minutes pass, and none of them is your problem.")
+      @spend(:wait, 1, edit page)
+    }
+    :nap => {
+      page.say("You make yourself comfortable until {clock.show(clock.curtain(scene))}.")
+      @spend(:wait, turns_left, edit page)
+    }
+    :lunch => {
+      if here is not :inn { @walk_to(:inn, edit page) }
+      @spend(:eat, lunch_turns, edit page)
+    }
+    :perform => @spend(:volunteer(scene), turns_left, edit page)
+    :go(place) => @visit(place, edit page)
+    :seek(actor) => @visit(@epic.world.place_of(actor), edit page)
+    :head(direction) => match here.neighbor(direction) {
+      some(place) => @visit(place, edit page)
+      none => page.say(replies.refused(@epic, :no_road))
+    }
+    :apply(verb, actor) => @apply(verb, actor, edit page)
+  }
+}
+
+fn Game.apply(edit self, verb: Verb, actor: Actor, edit page: Page) {
+  match verb {
+    :examine => views.examine(@epic, actor, edit page)
+    :carry => @spend(:carry(actor), 1, edit page)
+    :put_down => @spend(:put_down(actor), 1, edit page)
+    :befriend => @spend(:befriend(actor), 1, edit page)
+    :dismiss => @spend(:dismiss(actor), 1, edit page)
+    :distract => @spend(:distract(actor), 1, edit page)
+    :talk | :ride | :taste => page.say("{capitalize(actor.title())} would rather you didn't.")
+  }
+}
+
+fn Game.visit(edit self, goal: Place, edit page: Page) {
+  if goal == @epic.world.player.place { return page.say("You are already {goal.located()}.") }
+  @walk_to(goal, edit page)
+  if not @is_over() { views.look(@epic, edit page) }
+}
+
+fn Game.walk_to(edit self, goal: Place, edit page: Page) {
+  page.say(replies.setting_off(@epic, goal))
+  for place in @epic.world.player.place.route(goal) { @spend(:walk(place), 1, edit page) }
+}
+
+// Takes the action, and then waits until this many turns have passed in all, or the day has ended.
+// An action that's refused takes no time.
+fn Game.spend(edit self, action: Action, turns: Int, edit page: Page) {
+  for turn in 0..turns {
+    if @is_over() { return }
+    step = if turn == 0 { action } else { :wait }
+    @epic.take_turn(step) catch refusal { return page.say(replies.refused(@epic, refusal)) }
+    if replies.done(@epic, step) is some(reply) { page.say(reply) }
+  }
+}

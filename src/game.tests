@@ -1,0 +1,62 @@
+// Returns the game after these lines, and its answer to the last of them.
+fn play(lines: [Str]) -> (Game, Text) {
+  var game = Game(), answer = ""
+  for line in lines { answer = game.respond(line).unwrapped() }
+  (game, answer)
+}
+
+test "lunch takes you to the inn, and restocks your pies" {
+  (game, _) = play(["befriend ostrich", "go to lunch"])
+  expect game.epic.world.player.place == :inn
+  expect game.epic.world.place_of(:ostrich) == :inn
+  expect game.epic.world.player.pies == 3
+  expect clock.show(game.epic.world.now) == "12:20"
+}
+
+test "looking, confusion and refusals take no time" {
+  line = each(
+    "look",
+    "map",
+    "plot",
+    "who",
+    "i",
+    "help",
+    "x goat",
+    "talk squire",
+    "xyzzy",
+    "south",
+    "take dragon",
+    "go racecourse",
+  )
+  expect play([line]).0.epic == Epic()
+}
+
+test "a long walk takes a turn for each road" {
+  (game, answer) = play(["go tower"])
+  expect clock.show(game.epic.world.now) == "12:00"
+  expect answer.contains("You are at the tower.")
+}
+
+test "performing waits for the curtain, and only works on the stage" {
+  expect play(["perform"]).0.epic.record == [:cast([:you, :actor(:ostrich)])]
+  (game, answer) = play(["east", "perform"])
+  expect answer.contains("You'd have to be there too.")
+  expect clock.show(game.epic.world.now) == "11:40"
+}
+
+test "the day can end partway through a walk to lunch" {
+  var game = play(["go tower"]).0
+  while game.epic.world.now < clock.closing - 1 { _ = game.respond("wait") }
+  _ = game.respond("lunch")
+  expect game.is_over()
+  expect game.epic.world.player.place == :cave
+  expect not game.epic.world.player.deeds.has(:eat)
+}
+
+test "quitting plays out the day, and you keep hold of what you had" {
+  (game, _) = play(["carry ostrich", "quit"])
+  expect game.epic.record.size == 9
+  expect game.epic.record.all(
+    outcome => not (outcome is :cast(cast) and cast.has(:actor(:ostrich)))
+  )
+}

@@ -1,0 +1,102 @@
+// What the game says in answer to the player.
+import ./clock
+import ./commands { Confusion }
+import ./map { Place }
+import ./narrator { Epic }
+import ./page { Page, capitalize, labeled }
+import ./troupe { Actor, titles }
+import ./world { Action, Refusal }
+
+pub fn prologue(edit page: Page) {
+  page.say("THE QUEST GOES ON REGARDLESS")
+  page.say(
+    "\"Sing, Muse,\" says the narrator, \"of the Hero, who in the first of nine great scenes rode a racing ostrich to glor--\""
+  )
+  page.say("You come off at the first bend.")
+  page.say(
+    "You lie on the turf. Nothing is broken except the plot. It occurs to you that nobody can make you get back on, and that the inn does lunch."
+  )
+  page.say(
+    "\"No matter,\" says the narrator. \"We'll take it again at noon, with whoever is left.\""
+  )
+  page.say("(Try LUNCH, BEFRIEND OSTRICH, CARRY SQUIRE or PERFORM. HELP lists the rest.)")
+}
+
+const commands_explained: [(Str, Str)] = [
+  ("go PLACE", "Walk there, at ten minutes a road. N, E, S and W work too."),
+  ("lunch", "Go to the inn and eat for half an hour. You leave with three pies."),
+  (
+    "befriend NAME",
+    "Costs a pie. Friends refuse all roles, and follow you if they have legs, until you DISMISS them.",
+  ),
+  ("distract NAME", "They stay put, and can't be cast for an hour and a half."),
+  (
+    "carry NAME",
+    "They can't be cast until you DROP them. Your arms hold four small things, two people or one dragon.",
+  ),
+  ("perform", "On the next scene's stage, wait for the curtain and play the Hero."),
+  ("wait, nap", "Let ten minutes pass, or all the time until the next scene."),
+  ("look, map, who", "See what's here, where the roads go, and where everyone is."),
+  ("plot, inventory", "See how the epic is getting on, and how you are."),
+  ("look NAME", "See what they can play. You can also TALK to them."),
+  ("quit", "Let the day finish without you, and hear the ballad."),
+]
+
+pub fn help(edit page: Page) {
+  page.say(
+    "There's a scene on every hour from noon until eight. The narrator gives each role to the best creature or prop that's free and can get there in time. If that's nobody, the scene is dropped. You don't have to do anything about it."
+  )
+  page.block(
+    commands_explained.flat_map(((command, meaning)) => labeled("  {command}", 19, meaning))
+  )
+  page.say("Meddling takes ten minutes. Looking and talking take none.")
+}
+
+pub table confused(confusion: Confusion) -> Str {
+  :unknown_verb   => "The narrator can't find that in the script. HELP lists what you can do."
+  :no_destination => "Go where? MAP shows the places."
+  :no_actor       => "To whom, or what? LOOK shows who's here, and WHO lists everyone."
+  :several_actors => "One at a time, please."
+}
+
+pub fn refused(epic: Epic, refusal: Refusal) -> Text {
+  match refusal {
+    :no_road => "That way the scenery stops. There's just a man with a paintbrush."
+    :not_here(actor) =>
+      "{subject(actor)} is {epic.world.place_of(actor).located()}, and you are not."
+    :already_carried(actor) => "You are already carrying {actor.title()}."
+    :arms_full(actor) => "You can't manage {actor.title()} as well as {titles(epic.world.carried())}. DROP something first."
+    :not_carried(actor) => "You aren't carrying {actor.title()}."
+    :already_friend(actor) => "You and {actor.title()} could hardly be closer."
+    :no_pie(actor) => "{subject(actor)} is open to friendship, but you are out of pies. Have LUNCH."
+    :not_friend(actor) =>
+      "You can only dismiss a friend, and {actor.title()} is merely a colleague."
+    :not_at_inn => "Lunch is served at the inn."
+    :no_hero(scene) =>
+      "The Hero isn't in {scene.heading()}. The narrator is touched that you asked."
+    :not_on_stage(scene) =>
+      "{scene.heading()}, is {scene.stage.located()}. You'd have to be there too."
+  }
+}
+
+pub fn setting_off(epic: Epic, goal: Place) -> Text {
+  party = Actor.all.filter(actor => world.comes_along(actor, epic.world.hold_on(actor)))
+  company = if party.is_empty() { "" } else { " with {titles(party)}" }
+  "You set off for the {goal.name}{company}."
+}
+
+// Describes an action that has just been taken. Walks and waits are described once, as they begin.
+pub fn done(epic: Epic, action: Action) -> Text? {
+  match action {
+    :wait | :walk(_) => none
+    :carry(actor) => "You pick up {actor.title()}."
+    :put_down(actor) => "You put {actor.title()} down."
+    :befriend(actor) => "{subject(actor)} is now your friend."
+    :dismiss(actor) => "You and {actor.title()} agree to see other people."
+    :distract(actor) => "{subject(actor)} is distracted until {clock.show(epic.world.hold_on(actor).distracted_until)}."
+    :eat => "You have lunch, and leave with three pies."
+    :volunteer(_) => "You offer to play the Hero. The narrator tries not to look grateful."
+  }
+}
+
+fn subject(actor: Actor) -> Text { capitalize(actor.title()) }
