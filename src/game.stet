@@ -3,6 +3,7 @@ import ./clock
 import ./commands { Command, Confusion, Verb }
 import ./map { Place }
 import ./narrator { Epic }
+import ./news
 import ./page { Page, capitalize }
 import ./replies
 import ./troupe { Actor }
@@ -20,7 +21,9 @@ pub fn Game.is_over(self) -> Bool { @epic.next_scene() is none }
 pub fn Game.opening(self) -> Page {
   var page = Page()
   replies.prologue(edit page)
+  news.announce(@epic, edit page)
   views.look(@epic, edit page)
+  page.say(replies.hint)
   @sign_off(edit page)
   page
 }
@@ -111,7 +114,9 @@ fn Game.spend(edit self, action: Action, turns: Int, edit page: Page) {
   for turn in 0..turns {
     if @is_over() { return }
     step = if turn == 0 { action } else { :wait }
+    before = copy @epic
     @epic.take_turn(step) catch refusal { return page.say(replies.refused(@epic, refusal)) }
     if replies.done(@epic, step) is some(reply) { page.say(reply) }
+    news.report(before, @epic, edit page)
   }
 }

@@ -19,8 +19,9 @@ pub fn prologue(edit page: Page) {
   page.say(
     "\"No matter,\" says the narrator. \"We'll take it again at noon, with whoever is left.\""
   )
-  page.say("(Try LUNCH, BEFRIEND OSTRICH, CARRY SQUIRE or PERFORM. HELP lists the rest.)")
 }
+
+pub const hint = "(Try LUNCH, BEFRIEND OSTRICH, CARRY SQUIRE or PERFORM. HELP lists the rest.)"
 
 const commands_explained: [(Str, Str)] = [
   ("go PLACE", "Walk there, at ten minutes a road. N, E, S and W work too."),

@@ -1,0 +1,116 @@
+// Tells the player what the narrator did in a turn.
+import ./callsheet { Casting, Role, Shortage }
+import ./clock
+import ./narrator { Epic }
+import ./page { Page, capitalize }
+import ./plot { Scene }
+import ./script
+import ./troupe { Actor, titles }
+import ./views
+import ./world { World }
+
+pub fn report(before: Epic, after: Epic, edit page: Page) {
+  scene = before.next_scene() else panic("a turn was taken")
+  was = callsheet.cast_scene(before.world, scene)
+  now = callsheet.cast_scene(after.world, scene)
+  is_curtain = after.record.size > before.record.size
+
+  // A scene that's lost at the last moment gets no warning, as it's about to be dropped.
+  if not (is_curtain and now is :short(_)) { page.say_all(recasting(scene, was, now)) }
+  page.say_all(traffic(before.world, after.world, scene))
+  if is_curtain {
+    tell_scene(after, scene, edit page)
+    announce(after, edit page)
+  }
+}
+
+// Gives notice of the next scene and its cast.
+pub fn announce(epic: Epic, edit page: Page) {
+  scene = epic.next_scene() else return
+  notice = "Next, {scene.stage.located()} at {clock.show(clock.curtain(scene))}: {scene.heading()}"
+  page.say(match callsheet.cast_scene(epic.world, scene) {
+    :cast(_) => "{notice}, with {views.billing(epic.call_sheet())}."
+    :short(shortage) => "{notice}. {warning(scene, shortage)}"
+  })
+}
+
+fn recasting(scene: Scene, was: Casting, now: Casting) -> List<Text> {
+  match (was, now) {
+    (:short(_), :short(_)) => []
+    (:cast(_), :short(shortage)) => [
+      "The narrator turns the cast list over, and the back is blank. {warning(scene, shortage)}",
+    ]
+    (:short(_), :cast(_)) => [
+      "Scene {scene.numeral} is back on, with {views.billing(now.roles(scene))}.",
+    ]
+    (:cast(old_cast), :cast(_)) => {
+      var changes = List<Text>()
+      for at, role in now.roles(scene) {
+        if role.performer == old_cast[at] { continue }
+        changes.push(
+          "{role.part.title} passes from {old_cast[at].title()} to {role.performer.title()}"
+        )
+      }
+
+      if changes.is_empty() {
+        []
+      } else {
+        ["The narrator's pencil scratches: {page.listing(changes)}."]
+      }
+    }
+  }
+}
+
+fn warning(scene: Scene, shortage: Shortage) -> Text {
+  "{excuse(shortage)} As things stand, Scene {scene.numeral} will be dropped."
+}
+
+fn excuse(shortage: Shortage) -> Text {
+  match shortage {
+    :nobody_for(part) =>
+      "{capitalize(part.title)} has to {part.demand}, and nobody who can is free and near enough."
+    :too_few => "There are too few players to go round, and nobody can play two parts at once."
+  }
+}
+
+// Reports who came to or left the place where the player stayed.
+fn traffic(before: World, after: World, scene: Scene) -> List<Text> {
+  if before.player.place != after.player.place { return [] }
+  left = Actor.all.filter(actor => before.is_here(actor) and not after.is_here(actor))
+  came = Actor.all.filter(actor => after.is_here(actor) and not before.is_here(actor))
+  var sentences = List<Text>()
+  if not left.is_empty() {
+    verb = if left.size == 1 { "Exit" } else { "Exeunt" }
+    sentences.push("{verb} {travelers(left)}, for the {scene.stage.name}.")
+  }
+
+  if not came.is_empty() { sentences.push("Enter {travelers(came)}.") }
+  sentences
+}
+
+fn travelers(actors: [Actor]) -> Text {
+  page.listing(actors.map(actor => {
+    if actor.kind is :prop { "a stagehand with {actor.title()}" } else { actor.title() }
+  }))
+}
+
+fn tell_scene(epic: Epic, scene: Scene, edit page: Page) {
+  outcome = epic.record[Int(scene)]
+  heading = "=== {clock.show(epic.world.now)}  {scene.heading()}"
+  source = if epic.world.player.place == scene.stage {
+    ""
+  } else {
+    "Word comes from the {scene.stage.name}. "
+  }
+
+  match outcome {
+    :cast(_) => {
+      page.block(["{heading} ==="])
+      page.say("{source}{script.story(scene, outcome.roles(scene))}")
+    }
+    :short(shortage) => {
+      page.block(["{heading}: DROPPED ==="])
+      page.say("{source}{excuse(shortage)} {script.loss(scene)}")
+    }
+  }
+}

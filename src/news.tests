@@ -1,0 +1,67 @@
+import ./plays
+import ./world { Action }
+
+fn news_between(before: Epic, after: Epic) -> Text {
+  var told = Page()
+  report(before, after, edit told)
+  told.unwrapped()
+}
+
+// Returns the news of the last of these actions.
+fn news_of(actions: [Action]) -> Text {
+  news_between(plays.after(actions[..actions.size - 1]), plays.after(actions))
+}
+
+test "a recast is reported as it happens" {
+  expect news_of([:carry(:ostrich)])
+    == "The narrator's pencil scratches: the Hero passes from the ostrich to the squire."
+}
+
+test "you see who comes and goes" {
+  expect news_of([:wait]) == ""
+  expect news_of([:wait, :wait]) == "Enter the goat."
+  expect news_of([:wait, :wait, :wait, :wait]) == "Exit the ostrich, for the wood."
+}
+
+test "a scene reaches you at lunch, with notice of the next" {
+  news = news_of([:walk(:inn), :eat, :wait])
+  expect news.contains("The ostrich mounted the goat")
+  expect news.contains(
+    "Next, in the wood at 1:00: Scene II, The Prophecy, with the ostrich as the Hero and the wizard as the Wise Mentor."
+  )
+}
+
+test "a scene in danger is announced, and so is its rescue" {
+  lost = recasting(:race, :cast([:you, :actor(:goat)]), :short(:nobody_for(:steed))).join(" ")
+  expect lost.contains("The Noble Steed has to bear a rider")
+  expect lost.contains("Scene I will be dropped")
+  expect recasting(:race, :short(:too_few), :cast([:you, :actor(:mop)]))
+    == ["Scene I is back on, with you as the Hero and the mop as the Noble Steed."]
+}
+
+// Replays a finished day, and checks that each scene was told at its curtain and at no other time.
+fn expect_every_scene_told(day: Epic) {
+  var epic = Epic()
+  for action in day.world.player.deeds {
+    before = copy epic
+    epic.take_turn(action)
+    news = news_between(before, epic)
+    for at, scene in Scene.all {
+      is_due = before.record.size == at and epic.record.size > at
+      expect news.contains("{scene.heading()}: DROPPED ===")
+        == (is_due and day.record[at] is :short(_))
+      expect news.contains("{scene.heading()} ===") == (is_due and day.record[at] is :cast(_))
+      if is_due and day.record[at] is :cast(cast) {
+        told = script.story(scene, day.record[at].roles(scene))
+        expect news.contains(told)
+        expect cast.all(performer => told.lower_ascii().contains(performer.title()))
+      }
+    }
+  }
+}
+
+test "every dropped scene is dropped openly" { expect_every_scene_told(plays.heckled()) }
+
+test "every scene is told, wherever you are" (seed: u32) {
+  expect_every_scene_told(plays.play_at_random(seed, (_, _, _) => {}))
+}
