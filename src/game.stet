@@ -1,6 +1,7 @@
 // Answers each line that the player types.
 import ./clock
 import ./commands { Command, Confusion, Verb }
+import ./credits
 import ./map { Place }
 import ./narrator { Epic }
 import ./news
@@ -41,7 +42,11 @@ pub fn Game.respond(edit self, line: Str) -> Page {
 }
 
 fn Game.sign_off(self, edit page: Page) {
-  scene = @epic.next_scene() else return page.say("THE END")
+  scene = @epic.next_scene() else {
+    credits.roll(@epic, edit page)
+    return page.prompt("THE END")
+  }
+
   page.prompt(views.status(@epic, scene))
 }
 

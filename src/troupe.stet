@@ -45,3 +45,7 @@ pub fn Performer.title(self) -> Text {
 
 // Names the actors as in "the goat, the goose and the mop".
 pub fn titles(actors: [Actor]) -> Text { page.listing(actors.map(actor => actor.title())) }
+
+pub fn everyone() -> List<Performer> {
+  [Performer.you] + Actor.all.map(actor => Performer.actor(actor))
+}
