@@ -1,4 +1,5 @@
 // Answers each line that the player types.
+import ./ballad
 import ./clock
 import ./commands { Command, Confusion, Verb }
 import ./credits
@@ -43,6 +44,7 @@ pub fn Game.respond(edit self, line: Str) -> Page {
 
 fn Game.sign_off(self, edit page: Page) {
   scene = @epic.next_scene() else {
+    ballad.sing(@epic, edit page)
     credits.roll(@epic, edit page)
     return page.prompt("THE END")
   }

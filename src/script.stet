@@ -5,14 +5,14 @@ import ./page { capitalize }
 import ./plot { Part, Scene }
 import ./troupe { Actor, Performer }
 
-pub fn performer_of(roles: [Role], part: Part) -> Performer {
+fn performer_of(roles: [Role], part: Part) -> Performer {
   role = roles.first_where(role => role.part == part) else panic("the scene has this part")
   role.performer
 }
 
-fn name(roles: [Role], part: Part) -> Text { performer_of(roles, part).title() }
+pub fn name(roles: [Role], part: Part) -> Text { performer_of(roles, part).title() }
 
-fn subject(roles: [Role], part: Part) -> Text { capitalize(name(roles, part)) }
+pub fn subject(roles: [Role], part: Part) -> Text { capitalize(name(roles, part)) }
 
 fn speech(roles: [Role], part: Part) -> Text {
   :actor(actor) = performer_of(roles, part) else return "said \"Forsooth\""
