@@ -27,6 +27,7 @@ pub spec fn may_play(world: World, scene: Scene, part: Part, performer: Performe
     :you => world.player.volunteered_for == scene and world.player.place == scene.stage
     :actor(actor) => not world.hold_on(actor).is_carried
       and not world.hold_on(actor).is_friend
+      and world.career_of(actor) is :working
       and world.hold_on(actor).distracted_until <= world.now
       and world.now + distance(world.place_of(actor), scene.stage) <= clock.curtain(scene)
   }
@@ -86,7 +87,8 @@ fn shortlist(world: World, scene: Scene, part: Part) -> List<Performer> {
 
   turns_left = clock.curtain(scene) - world.now
   for actor in plot.talent_for(part) {
-    if world.is_free(actor) and distance(world.place_of(actor), scene.stage) <= turns_left {
+    is_near = distance(world.place_of(actor), scene.stage) <= turns_left
+    if world.is_free(actor) and world.career_of(actor) is :working and is_near {
       performers.push(:actor(actor))
     }
   }

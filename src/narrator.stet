@@ -39,7 +39,26 @@ pub fn Epic.take_turn(edit self, action: Action) {
   claim stage.nobody_outruns_you(old @world, @world)
 
   @world.act(action)
+  settled = @record.size
   @narrate()
+  if @record.size > settled { @accept_resignations(Scene.all[settled]) }
+}
+
+fn Epic.accept_resignations(edit self, scene: Scene) {
+  claim stage.leaves_you_alone(old @world, @world) and @world.now == old @world.now
+  claim every actor: Actor { @world.place_of(actor) == (old @world).place_of(actor) }
+
+  for actor in offended(@record[Int(scene)].roles(scene)) { @world.resign(actor) }
+}
+
+// The original cast have their pride, and won't go on again after a scene with an understudy in it.
+// The ostrich has none.
+pub fn offended(roles: [Role]) -> List<Actor> {
+  if not roles.any(role => role.is_understudy()) { return [] }
+  roles.filter_map(role => {
+    :actor(actor) = role.performer else return none
+    if role.is_understudy() or actor is :ostrich { none } else { actor }
+  })
 }
 
 fn Epic.narrate(edit self) {
@@ -52,10 +71,9 @@ fn Epic.narrate(edit self) {
   scene = @next_scene() else panic("there's a scene to come until closing time")
   called = callsheet.cast_scene(@world, scene)
   before = copy @world
-  @world.pass_turn(actor => if is_called(called, actor) {
-    scene.stage
-  } else {
-    before.place_of(actor)
+  @world.pass_turn(actor => {
+    if is_called(called, actor) { return scene.stage }
+    if before.career_of(actor) is :lunching { :inn } else { before.place_of(actor) }
   })
 
   if @world.now == clock.curtain(scene) { @record.push(settle(@world, scene)) }

@@ -55,3 +55,22 @@ test "you only appear in scenes that you asked for" (seed: u32) {
     if epic.record[Int(scene)] is :cast(cast) and cast.has(:you) { expect asked.has(scene) }
   }
 }
+
+test "the original cast resign one by one, and none is left for the last scene" {
+  epic = plays.finished([])
+  expect epic.record.last()
+    == :cast([:actor(:ostrich), :actor(:scarecrow), :actor(:owl), :actor(:bucket)])
+  expect epic.world.career_of(:ostrich) == :working
+  expect epic.world.place_of(:wizard) == :inn
+}
+
+test "someone who has resigned stays wherever you leave them" {
+  var epic = plays.after([:walk(:inn)])
+  while not epic.world.is_here(:wizard) { epic.take_turn(:wait) }
+  for action in [Action.carry(:wizard), :walk(:market), :put_down(:wizard)] {
+    epic.take_turn(action)
+  }
+
+  while epic.next_scene() is not none { epic.take_turn(:wait) }
+  expect epic.world.place_of(:wizard) == :market
+}

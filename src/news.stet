@@ -20,6 +20,7 @@ pub fn report(before: Epic, after: Epic, edit page: Page) {
   page.say_all(traffic(before.world, after.world, scene))
   if is_curtain {
     tell_scene(after, scene, edit page)
+    page.say_all(resignations(before.world, after.world))
     announce(after, edit page)
   }
 }
@@ -79,9 +80,10 @@ fn traffic(before: World, after: World, scene: Scene) -> List<Text> {
   left = Actor.all.filter(actor => before.is_here(actor) and not after.is_here(actor))
   came = Actor.all.filter(actor => after.is_here(actor) and not before.is_here(actor))
   var sentences = List<Text>()
-  if not left.is_empty() {
-    verb = if left.size == 1 { "Exit" } else { "Exeunt" }
-    sentences.push("{verb} {travelers(left)}, for the {scene.stage.name}.")
+  for is_working, party in left.group_by(actor => before.career_of(actor) is :working) {
+    verb = if party.size == 1 { "Exit" } else { "Exeunt" }
+    goal = if is_working { "the {scene.stage.name}" } else { "lunch" }
+    sentences.push("{verb} {travelers(party)}, for {goal}.")
   }
 
   if not came.is_empty() { sentences.push("Enter {travelers(came)}.") }
@@ -113,4 +115,21 @@ fn tell_scene(epic: Epic, scene: Scene, edit page: Page) {
       page.say("{source}{excuse(shortage)} {script.loss(scene)}")
     }
   }
+}
+
+fn resignations(before: World, after: World) -> List<Text> {
+  Actor.all
+    .filter(actor => before.career_of(actor) is :working and after.career_of(actor) is not :working)
+    .map(actor => "{capitalize(actor.title())} resigns{parting_shot(actor)}.")
+}
+
+table parting_shot(actor: Actor) -> Str {
+  :wizard => ", having foreseen the reviews"
+  :naiad  => ": she did not hold her breath since Tuesday for this"
+  :sword  => " on the advice of its insurers"
+  :troll  => ", saying that it used to be about the riddles"
+  :dragon => " from where he lies, without opening his eyes"
+  :prince => " to spend more time with his portrait"
+  :crown  => ", or as it prefers to say, abdicates"
+  else    => ""
 }

@@ -65,3 +65,9 @@ test "every dropped scene is dropped openly" { expect_every_scene_told(plays.hec
 test "every scene is told, wherever you are" (seed: u32) {
   expect_every_scene_told(plays.play_at_random(seed, (_, _, _) => {}))
 }
+
+test "a resignation is news, and so is its arrival at lunch" {
+  actions: List<Action> = [Action.walk(:inn)] + List.filled(11, Action.wait)
+  expect news_of(actions[..9]).contains("The wizard resigns, having foreseen the reviews.")
+  expect news_of(actions) == "Enter the wizard."
+}

@@ -51,6 +51,7 @@ fn occupation(epic: Epic, actor: Actor) -> Text? {
     return "distracted until {clock.show(hold.distracted_until)}"
   }
 
+  if epic.world.career_of(actor) is not :working { return "resigned" }
   sheet = epic.call_sheet()
   role = try sheet.first_where(role => role.performer == :actor(actor))
   "cast as {role.part.title}"

@@ -47,10 +47,14 @@ pub data Player {
   deeds: List<Action> = [],
 }
 
+// An actor who resigns goes to lunch. Once you've held them, they stay wherever you leave them.
+pub type Career = working | lunching | retired
+
 pub type World {
   pub readonly now: Time = clock.opening,
   pub readonly player: Player = Player {},
   places: [Place; actor_count],
+  careers: [Career; actor_count] = [Career.working; actor_count],
 }
   // Whoever comes along with you is where you are, and nowhere else.
   claim every actor: Actor {
@@ -76,6 +80,8 @@ pub fn World.new() -> World {
 pub fn World.place_of(self, actor: Actor) -> Place { @places[Int(actor)] }
 
 pub fn World.hold_on(self, actor: Actor) -> Hold { @player.holds[Int(actor)] }
+
+pub fn World.career_of(self, actor: Actor) -> Career { @careers[Int(actor)] }
 
 pub fn World.is_here(self, actor: Actor) -> Bool { @place_of(actor) == @player.place }
 
@@ -161,6 +167,12 @@ fn World.walk(edit self, place: Place) {
   @player.place = place
 }
 
+pub fn World.resign(edit self, actor: Actor) {
+  claim @now == old @now and @places == old @places
+
+  @careers[Int(actor)] = :lunching
+}
+
 // Lets a turn pass, in which each free actor travels one road toward their goal.
 pub fn World.pass_turn(edit self, goal_of: fn(Actor) -> Place) {
   require @now < clock.closing
@@ -171,5 +183,12 @@ pub fn World.pass_turn(edit self, goal_of: fn(Actor) -> Place) {
     if @is_free(actor) { @places[at].toward(goal_of(actor)) } else { @places[at] }
   })
 
+  @careers = arrays.filled_by<actor_count, Career>(
+    at => if @careers[at] is :lunching and not @is_free(Actor.all[at]) {
+      :retired
+    } else {
+      @careers[at]
+    }
+  )
   @now += 1
 }
