@@ -4,9 +4,11 @@ import ./clock
 import ./narrator { Epic }
 import ./page { Page, capitalize }
 import ./plot { Scene }
+import ./reviews
 import ./script
 import ./troupe { Actor, titles }
 import ./views
+import ./wear
 import ./world { World }
 
 pub fn report(before: Epic, after: Epic, edit page: Page) {
@@ -20,7 +22,7 @@ pub fn report(before: Epic, after: Epic, edit page: Page) {
   page.say_all(traffic(before.world, after.world, scene))
   if is_curtain {
     tell_scene(after, scene, edit page)
-    page.say_all(resignations(before.world, after.world))
+    page.say_all(resignations(before.world, after.world) + [wear.verdict(after.record, scene)])
     announce(after, edit page)
   }
 }
@@ -99,21 +101,16 @@ fn travelers(actors: [Actor]) -> Text {
 fn tell_scene(epic: Epic, scene: Scene, edit page: Page) {
   outcome = epic.record[Int(scene)]
   heading = "=== {clock.show(epic.world.now)}  {scene.heading()}"
-  source = if epic.world.player.place == scene.stage {
-    ""
-  } else {
-    "Word comes from the {scene.stage.name}. "
-  }
-
+  page.block([if outcome is :cast(_) { "{heading} ===" } else { "{heading}: DROPPED ===" }])
+  if epic.world.player.place != scene.stage { page.say(wear.messenger(epic.record, scene)) }
   match outcome {
     :cast(_) => {
-      page.block(["{heading} ==="])
-      page.say("{source}{script.story(scene, outcome.roles(scene))}")
+      page.say(script.story(scene, outcome.roles(scene)))
+      var remarks = reviews.notices(epic.record, scene)
+      if wear.continuity(epic.record, scene) is some(remark) { remarks.push(remark) }
+      page.say_all(remarks)
     }
-    :short(shortage) => {
-      page.block(["{heading}: DROPPED ==="])
-      page.say("{source}{excuse(shortage)} {script.loss(scene)}")
-    }
+    :short(shortage) => page.say("{excuse(shortage)} {script.loss(scene)}")
   }
 }
 

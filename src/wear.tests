@@ -1,0 +1,36 @@
+import ./plays
+
+const as_written = Casting.cast([:you, :actor(:ostrich)])
+
+expect percent_as_written([]) == 100
+expect percent_as_written([as_written]) == 100
+expect percent_as_written(List.filled(9, Casting.short(:too_few))) == 0
+expect verdict([as_written], :race).contains("exactly as written")
+
+expect verdict([:short(:too_few)], :race)
+  == "\"A small adjustment,\" says the narrator. The epic is a little frayed (92% as written)."
+
+test "the epic wears thin even if you only have lunch" {
+  record = plays.finished([:walk(:inn)]).record
+  expect percent_as_written(record) < 50
+  expect messenger(record, :race).contains("fanfare")
+  expect messenger(record, :coronation).contains("heard it from a man")
+}
+
+test "there are messengers and moods enough for the worst day" {
+  record = List.filled(9, Casting.short(:too_few))
+  expect messenger(record, :coronation) == "Word just sort of gets about."
+  expect verdict(record, :coronation).contains("a hole with a hem")
+}
+
+test "a change of Hero is owned up to" {
+  record = plays.finished([:volunteer(:race)]).record
+  expect continuity(record, :race) is none
+  expect continuity(record, :prophecy)
+    == "The Hero was you when last seen. The narrator hopes you won't dwell on it."
+}
+
+test "so is a rescue with no abduction" {
+  expect continuity(plays.heckled().record, :rescue) is some(remark)
+    and remark.contains("no abduction")
+}
