@@ -104,7 +104,7 @@ table lament(scene: Scene) -> Str {
 
 fn your_verse(epic: Epic) -> Text {
   scenes = credits.earned(epic.record, :you).size
-  lunches = epic.world.player.deeds.count(deed => deed is :eat)
+  lunches = epic.world.lunches()
   work = if scenes == 0 {
     "Were not in any scene at all"
   } else {

@@ -1,12 +1,13 @@
 // Answers each line that the player types.
 import ./ballad
+import ./banter
 import ./clock
 import ./commands { Command, Confusion, Verb }
 import ./credits
 import ./map { Place }
 import ./narrator { Epic }
 import ./news
-import ./page { Page, capitalize }
+import ./page { Page }
 import ./replies
 import ./troupe { Actor }
 import ./views
@@ -100,7 +101,11 @@ fn Game.apply(edit self, verb: Verb, actor: Actor, edit page: Page) {
     :befriend => @spend(:befriend(actor), 1, edit page)
     :dismiss => @spend(:dismiss(actor), 1, edit page)
     :distract => @spend(:distract(actor), 1, edit page)
-    :talk | :ride | :taste => page.say("{capitalize(actor.title())} would rather you didn't.")
+    :talk | :ride | :taste if not @epic.world.is_here(actor) =>
+      page.say(replies.refused(@epic, :not_here(actor)))
+    :talk => page.say(banter.chat(actor))
+    :ride => page.say(replies.ride(actor))
+    :taste => page.say(replies.taste(actor))
   }
 }
 

@@ -60,3 +60,22 @@ test "quitting plays out the day, and you keep hold of what you had" {
     outcome => not (outcome is :cast(cast) and cast.has(:actor(:ostrich)))
   )
 }
+
+test "the actors have their own ways of being meddled with" {
+  expect play(["talk to squire"]).1.contains("I know all your lines")
+  expect play(["talk to dragon"]).1.contains("The dragon is in the cave, and you are not.")
+  expect play(["ride ostrich"]).1.contains("with the ease of long practice, off")
+  expect play(["distract ostrich"]).1.contains("leaves her mind. (Distracted until 1:00.)")
+  expect play(["east", "befriend baguette"]).1.contains("(The baguette will stay put")
+}
+
+test "you hear when a distraction wears off" {
+  expect play(["distract squire", "nap", "nap"]).1.contains("The squire is no longer distracted.")
+}
+
+test "each lunch is different, and those who've resigned join you" {
+  expect play(["lunch"]).1.contains("leek soup")
+  answer = play(List.filled(7, "lunch"[..])).1
+  expect answer.contains("lunch number 7")
+  expect answer.contains("You share the table with the wizard, the naiad and the sword.")
+}

@@ -17,6 +17,8 @@ pub fn report(before: Epic, after: Epic, edit page: Page) {
   now = callsheet.cast_scene(after.world, scene)
   is_curtain = after.record.size > before.record.size
 
+  page.say_all(recoveries(before.world, after.world))
+
   // A scene that's lost at the last moment gets no warning, as it's about to be dropped.
   if not (is_curtain and now is :short(_)) { page.say_all(recasting(scene, was, now)) }
   page.say_all(traffic(before.world, after.world, scene))
@@ -35,6 +37,12 @@ pub fn announce(epic: Epic, edit page: Page) {
     :cast(_) => "{notice}, with {views.billing(epic.call_sheet())}."
     :short(shortage) => "{notice}. {warning(scene, shortage)}"
   })
+}
+
+fn recoveries(before: World, after: World) -> List<Text> {
+  Actor.all
+    .filter(actor => before.is_distracted(actor) and not after.is_distracted(actor))
+    .map(actor => "{capitalize(actor.title())} is no longer distracted.")
 }
 
 fn recasting(scene: Scene, was: Casting, now: Casting) -> List<Text> {

@@ -1,9 +1,11 @@
 // What the game says in answer to the player.
+import ./banter
 import ./clock
 import ./commands { Confusion }
 import ./map { Place }
 import ./narrator { Epic }
 import ./page { Page, capitalize, labeled }
+import ./plot
 import ./troupe { Actor, titles }
 import ./world { Action, Refusal }
 
@@ -90,14 +92,43 @@ pub fn setting_off(epic: Epic, goal: Place) -> Text {
 pub fn done(epic: Epic, action: Action) -> Text? {
   match action {
     :wait | :walk(_) => none
-    :carry(actor) => "You pick up {actor.title()}."
-    :put_down(actor) => "You put {actor.title()} down."
-    :befriend(actor) => "{subject(actor)} is now your friend."
+    :carry(actor) => banter.carried(actor)
+    :put_down(actor) => "You put {actor.title()} down, more or less the right way up."
+    :befriend(actor) => "{banter.befriended(actor)} ({subject(actor)} {loyalty(actor)}.)"
     :dismiss(actor) => "You and {actor.title()} agree to see other people."
-    :distract(actor) => "{subject(actor)} is distracted until {clock.show(epic.world.hold_on(actor).distracted_until)}."
-    :eat => "You have lunch, and leave with three pies."
+    :distract(actor) => {
+      until = clock.show(epic.world.hold_on(actor).distracted_until)
+      "{banter.distracted(actor)} (Distracted until {until}.)"
+    }
+    :eat => lunch(epic)
     :volunteer(_) => "You offer to play the Hero. The narrator tries not to look grateful."
   }
+}
+
+fn loyalty(actor: Actor) -> Str {
+  match actor.kind {
+    :creature => "will follow you, and refuse all roles"
+    :prop => "will stay put, and refuse all roles"
+  }
+}
+
+fn lunch(epic: Epic) -> Text {
+  guests = Actor.all.filter(actor => {
+    epic.world.is_here(actor)
+      and (epic.world.hold_on(actor).is_friend or epic.world.career_of(actor) is not :working)
+  })
+
+  company = if guests.is_empty() { "" } else { " You share the table with {titles(guests)}." }
+  "{banter.lunch(epic.world.lunches())}{company} (You now have three pies, for making friends.)"
+}
+
+pub fn ride(actor: Actor) -> Text {
+  if not plot.is_able(:actor(actor), :steed) { return "{subject(actor)} is not built for it." }
+  "You get on {actor.title()}, and then, with the ease of long practice, off. (To be in a scene, PERFORM.)"
+}
+
+pub fn taste(actor: Actor) -> Text {
+  "{subject(actor)} is a colleague, and protected by the union. Have LUNCH instead."
 }
 
 fn subject(actor: Actor) -> Text { capitalize(actor.title()) }

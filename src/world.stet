@@ -96,6 +96,8 @@ pub fn World.carried(self) -> List<Actor> { Actor.all.filter(actor => @hold_on(a
 
 pub fn World.friends(self) -> List<Actor> { Actor.all.filter(actor => @hold_on(actor).is_friend) }
 
+pub fn World.lunches(self) -> Int { @player.deeds.count(deed => deed is :eat) }
+
 // A befriended prop is loyal, but has no legs.
 pub fn comes_along(actor: Actor, hold: Hold) -> Bool {
   hold.is_carried or (hold.is_friend and actor.kind is :creature)
