@@ -21,10 +21,16 @@ pub fn Epic.new() -> Epic { Epic { world: World.new() } }
 // Returns none once the epic is over.
 pub fn Epic.next_scene(self) -> Scene? { clock.next_scene(@world.now) }
 
+// Returns how a scene was cast if it's over, or else how it would be as things stand.
+pub fn Epic.casting_of(self, scene: Scene) -> Casting {
+  if @record.get(Int(scene)) is some(outcome) { return outcome }
+  callsheet.cast_scene(@world, scene)
+}
+
 // Returns the roles in the next scene, as it's cast now.
 pub fn Epic.call_sheet(self) -> List<Role> {
   scene = @next_scene() else return []
-  callsheet.cast_scene(@world, scene).roles(scene)
+  @casting_of(scene).roles(scene)
 }
 
 // Takes your action, and then lets the narrator make the best of it.

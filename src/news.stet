@@ -13,8 +13,8 @@ import ./world { World }
 
 pub fn report(before: Epic, after: Epic, edit page: Page) {
   scene = before.next_scene() else panic("a turn was taken")
-  was = callsheet.cast_scene(before.world, scene)
-  now = callsheet.cast_scene(after.world, scene)
+  was = before.casting_of(scene)
+  now = after.casting_of(scene)
   is_curtain = after.record.size > before.record.size
 
   page.say_all(recoveries(before.world, after.world))
@@ -33,7 +33,7 @@ pub fn report(before: Epic, after: Epic, edit page: Page) {
 pub fn announce(epic: Epic, edit page: Page) {
   scene = epic.next_scene() else return
   notice = "Next, {scene.stage.located()} at {clock.show(clock.curtain(scene))}: {scene.heading()}"
-  page.say(match callsheet.cast_scene(epic.world, scene) {
+  page.say(match epic.casting_of(scene) {
     :cast(_) => "{notice}, with {views.billing(epic.call_sheet())}."
     :short(shortage) => "{notice}. {warning(scene, shortage)}"
   })

@@ -71,3 +71,27 @@ test "a resignation is news, and so is its arrival at lunch" {
   expect news_of(actions[..9]).contains("The wizard resigns, having foreseen the reviews.")
   expect news_of(actions) == "Enter the wizard."
 }
+
+test "someone who resigns after a scene isn't recast in it" {
+  news = news_of(List.filled(45, Action.wait))
+  expect news.contains("The prince resigns")
+  expect not news.contains("passes from")
+}
+
+test "the recasts that you hear of add up to the cast that plays" (seed: u32) {
+  _ = plays.play_at_random(seed, (before, _, after) => {
+    scene = before.next_scene() else panic("a turn was taken")
+    is_curtain = after.next_scene() != scene
+    roles = if is_curtain { after.record[Int(scene)].roles(scene) } else { after.call_sheet() }
+    if roles.is_empty() or before.call_sheet().is_empty() { return }
+    news = news_between(before, after)
+    for at, was in before.call_sheet() {
+      change = "{was.part.title} passes from {was.performer.title()}"
+      if roles[at] == was {
+        expect not news.contains(change)
+      } else {
+        expect news.contains("{change} to {roles[at].performer.title()}")
+      }
+    }
+  })
+}
