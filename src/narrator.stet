@@ -75,10 +75,10 @@ fn Epic.narrate(edit self) {
   }
 
   scene = @next_scene() else panic("there's a scene to come until closing time")
-  called = callsheet.cast_scene(@world, scene)
+  called = callsheet.called(@world, scene)
   before = copy @world
   @world.pass_turn(actor => {
-    if is_called(called, actor) { return scene.stage }
+    if called.has(:actor(actor)) { return scene.stage }
     if before.career_of(actor) is :lunching { :inn } else { before.place_of(actor) }
   })
 
@@ -91,10 +91,6 @@ fn settle(world: World, scene: Scene) -> Casting {
   claim is_settled_fairly(world, scene, result)
 
   callsheet.cast_scene(world, scene)
-}
-
-fn is_called(called: Casting, actor: Actor) -> Bool {
-  called is :cast(cast) and cast.has(:actor(actor))
 }
 
 // A scene is played by the best fair cast, all of whom are on its stage. It's dropped only if no

@@ -74,3 +74,22 @@ test "someone who has resigned stays wherever you leave them" {
   while epic.next_scene() is not none { epic.take_turn(:wait) }
   expect epic.world.place_of(:wizard) == :market
 }
+
+test "the rest of the cast stand by for a scene that's short, so the right part is blamed" {
+  var epic = plays.after([
+    :walk(:inn),
+    :carry(:baguette),
+    :walk(:racecourse),
+    :walk(:pond),
+    :carry(:sword),
+    :befriend(:goose),
+    :walk(:wood),
+    :carry(:hedgehog),
+    :walk(:tower),
+    :carry(:mop),
+  ])
+  expect epic.casting_of(:gift) == :short(:nobody_for(:blade))
+  while epic.next_scene() == :gift { epic.take_turn(:wait) }
+  expect epic.world.place_of(:ostrich) == :pond
+  expect epic.record.last() == :short(:nobody_for(:blade))
+}
