@@ -21,8 +21,9 @@ pub type Command =
   | head(Direction)
   | seek(Actor)
   | apply(Verb, Actor)
+  | pester_narrator(Verb)
 
-pub type Confusion = unknown_verb | no_destination | no_actor | several_actors
+pub type Confusion = unknown_verb | no_destination | no_actor | several_actors | not_a_gift
 
 const fillers: [Str] = [
   "the", "a", "an", "my", "some", "to", "at", "for", "until", "on", "in", "into", "up", "off",
@@ -38,7 +39,16 @@ pub fn parse(line: Str) -> Command {
     return destination(rest.join(" ")) else fail Confusion.no_destination
   }
 
-  if verb_named(first) is some(verb) { return :apply(verb, object(rest)) }
+  if first == "get" and line.lower_ascii().words().has("on") {
+    return :apply(:ride, if rest.is_empty() { :ostrich } else { object(rest) })
+  }
+
+  // There's nothing to give but pies.
+  if first == "give" and not rest.has("pie") { fail Confusion.not_a_gift }
+  if verb_named(first) is some(verb) {
+    return if rest.has("narrator") { :pester_narrator(verb) } else { :apply(verb, object(rest)) }
+  }
+
   if Actor.from_name(words.join(" ")) is some(actor) { return :apply(:examine, actor) }
   destination(words.join(" ")) else fail Confusion.unknown_verb
 }
@@ -56,7 +66,7 @@ fn meaningful_words(line: Str) -> List<Text> {
 fn whole_phrase(phrase: Str) -> Command? {
   match phrase {
     "" | "look" | "l" => :look
-    "map" | "m" => :map
+    "map" | "m" | "look map" => :map
     "plot" | "news" | "scenes" | "time" => :plot
     "who" | "cast" | "troupe" => :troupe
     "inventory" | "inv" | "i" | "friends" | "look me" | "x me" => :inventory
@@ -104,7 +114,7 @@ fn destination(phrase: Str) -> Command? {
 fn object(words: [Text]) -> Actor {
   var named = List<Actor>()
   for word in words {
-    if word == "with" and not named.is_empty() { break }
+    if word is "with" | "about" and not named.is_empty() { break }
     if Actor.from_name(word) is some(actor) { named.push_unique(actor) }
   }
 

@@ -20,6 +20,13 @@ expect parse("look at turnip") == :apply(:examine, :turnip)
 expect parse("turnip") == :apply(:examine, :turnip)
 expect parse("eat the baguette") == :apply(:taste, :baguette)
 
+expect parse("ask the wizard about the dragon") == :apply(:talk, :wizard)
+expect parse("get back on") == :apply(:ride, :ostrich)
+expect parse("get on the goat") == :apply(:ride, :goat)
+expect parse("get the goat") == :apply(:carry, :goat)
+expect parse("talk to the narrator") == :pester_narrator(:talk)
+
+expect parse("give sword") fails :not_a_gift
 expect parse("xyzzy") fails :unknown_verb
 expect parse("play the dragon") fails :unknown_verb
 expect parse("go") fails :no_destination

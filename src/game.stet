@@ -89,6 +89,7 @@ fn Game.obey(edit self, command: Command, edit page: Page) {
       some(place) => @visit(place, edit page)
       none => page.say(replies.refused(@epic, :no_road))
     }
+    :pester_narrator(verb) => page.say(replies.narrator_says(verb))
     :apply(verb, actor) => @apply(verb, actor, edit page)
   }
 }

@@ -24,6 +24,8 @@ test "looking, confusion and refusals take no time" {
     "x goat",
     "talk squire",
     "xyzzy",
+    "carry narrator",
+    "get back on",
     "south",
     "take dragon",
     "go racecourse",

@@ -1,7 +1,7 @@
 // What the game says in answer to the player.
 import ./banter
 import ./clock
-import ./commands { Confusion }
+import ./commands { Confusion, Verb }
 import ./map { Place }
 import ./narrator { Epic }
 import ./page { Page, capitalize, labeled }
@@ -60,6 +60,16 @@ pub table confused(confusion: Confusion) -> Str {
   :no_destination => "Go where? MAP shows the places."
   :no_actor       => "To whom, or what? LOOK shows who's here, and WHO lists everyone."
   :several_actors => "One at a time, please."
+  :not_a_gift     => "The only gift that anyone wants is a pie. You can DROP anything else."
+}
+
+pub table narrator_says(verb: Verb) -> Str {
+  :examine                  => "The narrator is omniscient, third person, and about five foot four."
+  :talk                     => "\"Don't mind me,\" says the narrator. \"I never make anyone do anything. I just cope.\""
+  :befriend                 => "\"That's kind,\" says the narrator, \"but I can't be seen to have favorites.\""
+  :distract                 => "\"You already have,\" says the narrator."
+  :put_down or :dismiss     => "\"Better heroes than you have tried,\" says the narrator."
+  :carry or :ride or :taste => "You close your arms on a figure of speech."
 }
 
 pub fn refused(epic: Epic, refusal: Refusal) -> Text {
