@@ -116,6 +116,11 @@ fn tell_scene(epic: Epic, scene: Scene, edit page: Page) {
       page.say(script.story(scene, outcome.roles(scene)))
       var remarks = reviews.notices(epic.record, scene)
       if wear.continuity(epic.record, scene) is some(remark) { remarks.push(remark) }
+      load = epic.world.carried()
+      if outcome is :cast(cast) and cast.has(:you) and not load.is_empty() {
+        remarks.push("You did it all without putting down {titles(load)}.")
+      }
+
       page.say_all(remarks)
     }
     :short(shortage) => page.say("{excuse(shortage)} {script.loss(scene)}")

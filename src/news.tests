@@ -95,3 +95,8 @@ test "the recasts that you hear of add up to the cast that plays" (seed: u32) {
     }
   })
 }
+
+test "you can play the Hero with your arms full" {
+  expect news_of([:carry(:ostrich), :volunteer(:race), :wait])
+    .contains("without putting down the ostrich")
+}

@@ -22,7 +22,7 @@ fn speech(roles: [Role], part: Part) -> Text {
 // Whatever the script asks for, this is what it gets.
 table delivery(actor: Actor) -> Str {
   :ostrich     => "said \"Wark\""
-  :squire      => "said \"Sorry, is it me?\""
+  :squire      => "said \"Sorry, is it me?\" in ringing tones"
   :goat        => "said \"Meh\""
   :wizard      => "said \"Beware\", and would not be more specific"
   :hedgehog    => "snuffled"
@@ -32,7 +32,7 @@ table delivery(actor: Actor) -> Str {
   :troll       => "said \"What has four legs in the... no, hang on\""
   :dragon      => "roared, from the diaphragm"
   :prince      => "said \"I say\""
-  :owl         => "asked \"Who?\""
+  :owl         => "asked \"Who?\" with great penetration"
   :wheelbarrow => "squeaked"
   :scarecrow   => "stared"
   else         => "let the silence do the work"

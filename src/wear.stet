@@ -31,6 +31,18 @@ const moods: [Str] = [
   "\"Just as foretold,\" says the narrator, daring anyone to speak.",
 ]
 
+const reliefs: [Str] = [
+  "The narrator is suspicious.",
+  "The narrator checks behind the scenery, just in case.",
+  "The narrator has put the pencil down.",
+  "The understudies have started a card game.",
+  "The narrator has been heard humming.",
+  "The narrator is thinking about a sequel.",
+  "The understudies have started a union.",
+  "The narrator hardly dares breathe.",
+  "So did the whole thing. The narrator, with nothing to cope with, feels oddly flat.",
+]
+
 // Counts the roles that went to an understudy or were dropped.
 fn holes_in(record: [Casting], at: Int) -> Int {
   scene = Scene.all[at]
@@ -54,13 +66,12 @@ pub fn percent_as_written(record: [Casting]) -> Int {
 }
 
 table condition(percent: Int) -> Str {
-  100     => "as good as new"
-  85..=99 => "a little frayed"
-  70..=84 => "going at the elbows"
-  55..=69 => "heavily darned"
-  40..=54 => "thin enough to read through"
-  20..=39 => "more patch than epic"
-  else    => "a hole with a hem"
+  85..=100 => "a little frayed"
+  70..=84  => "going at the elbows"
+  55..=69  => "heavily darned"
+  40..=54  => "thin enough to read through"
+  20..=39  => "more patch than epic"
+  else     => "a hole with a hem"
 }
 
 pub fn messenger(record: [Casting], scene: Scene) -> Str {
@@ -70,12 +81,13 @@ pub fn messenger(record: [Casting], scene: Scene) -> Str {
 // Sums up the state of the epic after this scene.
 pub fn verdict(record: [Casting], scene: Scene) -> Text {
   at = Int(scene)
+  spoiled = spoiled_scenes(record[..at])
   if holes_in(record, at) == 0 {
-    return "That went exactly as written. The narrator is suspicious."
+    return "That went exactly as written. {reliefs[at - spoiled]}"
   }
 
   percent = percent_as_written(record[..at + 1])
-  "{moods[spoiled_scenes(record[..at])]} The epic is {condition(percent)} ({percent}% as written)."
+  "{moods[spoiled]} The epic is {condition(percent)} ({percent}% as written)."
 }
 
 // Owns up to the worst break in continuity, if a scene that was played has any.

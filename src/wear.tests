@@ -34,3 +34,8 @@ test "so is a rescue with no abduction" {
   expect continuity(plays.heckled().record, :rescue) is some(remark)
     and remark.contains("no abduction")
 }
+
+test "a faultless day has its own ending" {
+  record = Scene.all.map(scene => Casting.cast(scene.parts.map(part => part.original())))
+  expect verdict(record, :coronation).contains("So did the whole thing.")
+}
