@@ -43,11 +43,41 @@ pub fn Epic.take_turn(edit self, action: Action) {
   }
 
   claim stage.nobody_outruns_you(old @world, @world)
+  claim is_only_your_doing(action, old @world, @world)
 
   @world.act(action)
   settled = @record.size
   @narrate()
   if @record.size > settled { @accept_resignations(Scene.all[settled]) }
+}
+
+// You only move or take a role by your own action, and only your own action loosens a hold.
+spec fn is_only_your_doing(action: Action, before: World, after: World) -> Bool {
+  (after.player.place == before.player.place or action == :walk(after.player.place))
+    and (after.player.volunteered_for == before.player.volunteered_for or action is :volunteer(_))
+    and every actor: Actor {
+      is_still_held(action, actor, before, after)
+        and is_where_you_left_them(action, actor, before, after)
+    }
+}
+
+spec fn is_still_held(action: Action, actor: Actor, before: World, after: World) -> Bool {
+  was = before.hold_on(actor)
+  now = after.hold_on(actor)
+  (not was.is_carried or now.is_carried or action == :put_down(actor))
+    and (not was.is_friend or now.is_friend or action == :dismiss(actor))
+    and (now.distracted_until == was.distracted_until or action == :distract(actor))
+}
+
+// Whoever you hold stays where they are, unless they're walking with you.
+spec fn is_where_you_left_them(action: Action, actor: Actor, before: World, after: World) -> Bool {
+  hold = after.hold_on(actor)
+  if hold.is_carried or hold.is_friend or after.now <= hold.distracted_until {
+    after.place_of(actor) == before.place_of(actor)
+      or ((hold.is_carried or hold.is_friend) and action == :walk(after.place_of(actor)))
+  } else {
+    true
+  }
 }
 
 fn Epic.accept_resignations(edit self, scene: Scene) {
