@@ -1,3 +1,5 @@
+import random
+
 // Returns the game after these lines, and its answer to the last of them.
 fn play(lines: [Str]) -> (Game, Text) {
   var game = Game(), answer = ""
@@ -80,4 +82,33 @@ test "each lunch is different, and those who've resigned join you" {
   answer = play(List.filled(7, "lunch"[..])).1
   expect answer.contains("lunch number 7")
   expect answer.contains("You share the table with the wizard, the naiad and the sword.")
+}
+
+fn random_line(edit rng: random.Rng, game: Game) -> Text {
+  here = Actor.all.filter(actor => game.epic.world.is_here(actor))
+  actor = (rng.choice(here) else :dragon).name
+  place = Place.all[rng.below(Place.all.size)].name
+  verbs: [Str] = [
+    "carry", "drop", "befriend", "dismiss", "distract", "distract", "talk", "x", "ride", "eat",
+  ]
+  others: [Str] = [
+    "look", "map", "plot", "who", "i", "help", "wait", "nap", "lunch", "perform", "n", "w",
+  ]
+  match rng.below(6) {
+    0 => "go {place}"
+    1 => others[rng.below(others.size)]
+    else => "{verbs[rng.below(verbs.size)]} {actor}"
+  }
+}
+
+test "any day of typing fits the page, and ends with the ballad" (seed: u32) {
+  var game = Game(), rng = random.new(seed), answer = game.opening()
+  while not game.is_over() {
+    expect answer.lines.last() is some(prompt) and prompt.starts_with("[")
+    answer = game.respond(random_line(edit rng, game))
+    expect answer.lines.all(line => line.size <= page.width)
+  }
+
+  expect answer.lines.has("THE BALLAD OF WHAT ACTUALLY HAPPENED")
+  expect answer.lines.last() == "THE END"
 }

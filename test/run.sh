@@ -1,0 +1,35 @@
+#!/bin/sh
+# Plays whole days through the built program, $PROGRAM.
+set -e
+
+expect_text() {
+  tr -s ' \n' ' ' < out | grep -qF -- "$1" || { echo "expected '$1' in:"; tail -n 80 out; exit 1; }
+}
+
+# The example in README.md.
+printf 'carry ostrich\nlunch\nquit\n' | "$PROGRAM" > out
+expect_text 'the Hero passes from the ostrich to the squire'
+expect_text 'The squire mounted the goat'
+expect_text 'You carried the ostrich'
+
+# A hero who turns up for everything.
+printf '%s\n' perform wood perform pond perform nap bridge perform inn perform cave perform \
+  tower perform castle perform | "$PROGRAM" > out
+expect_text 'So did the whole thing.'
+expect_text 'You the Hero (I, II, III, V, VI, VII, VIII, IX)'
+
+# A thief who takes everything that can be brandished.
+printf '%s\n' inn 'take baguette' pond 'take sword' 'befriend goose' wood 'take hedgehog' tower \
+  'take mop' nap | "$PROGRAM" > out
+expect_text 'Scene III, The Gift: DROPPED'
+expect_text 'The Blade of Destiny has to be brandished'
+expect_text 'Scenes dropped The Gift (III) and The Battle (VII)'
+
+# Bytes that aren't text, a line of 20 MB, and a great many lines.
+{
+  printf '\377\376\033[2J\000\n'
+  yes 'take the goose' | head -c 20000000 | tr '\n' ' '
+  echo
+  yes xyzzy | head -n 100000
+} | "$PROGRAM" > out
+expect_text 'THE END'
