@@ -17,3 +17,24 @@
 6. The quest goes on regardless. Every scene is played or openly dropped, on time, and I hear of it
    wherever I am.
 7. The ballad credits everyone with what they played, and nobody with anything else.
+
+## Other rules that a player would notice
+- The day runs from 11:30 to 8:00 in turns of ten minutes, with a scene on each hour from noon. You
+  act first in a turn, and then the narrator recasts and the cast walks one road.
+- A road, or one piece of meddling, takes a turn, and lunch takes three. Looking, talking, and
+  anything that's refused or not understood take none.
+- You start with one pie, and lunch makes it three. A friend costs a pie and refuses all roles. A
+  creature who's your friend follows you, even while distracted, and a prop stays where it is.
+- A distraction lasts ninety minutes from the last time that you caused it.
+- Your arms hold four units. Small things are one, people and large props are two, the ostrich is
+  three, and the troll and the dragon are four.
+- You can only play the Hero, and only by asking on the stage of the next scene.
+- Top billing is cast first, and may take someone from a lesser role. A role goes back to someone
+  better if they come free in time.
+- While a scene is short of a part, the others still go to the stage. It's dropped at its curtain,
+  and never staged late or elsewhere.
+- After a scene with an understudy in it, those who played their own parts resign for good, except
+  you and the ostrich. They go to the inn, but once you've held them they stay where you leave them.
+- Anyone else who has no role stays where they are.
+- Quitting, or the end of the input, plays out the day with you standing still and keeping hold of
+  everything. The ballad follows at once, with no news in between. Nothing is saved.

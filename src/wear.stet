@@ -104,7 +104,8 @@ pub fn continuity(record: [Casting], scene: Scene) -> Text? {
 
 fn missing_setup(record: [Casting], scene: Scene) -> Str? {
   match scene {
-    :despair if record[Int(Scene.prophecy)] is :short(_) => "The two of them had never met."
+    :despair if record[Int(Scene.prophecy)] is :short(_) =>
+      "The Hero and the Mentor had not been introduced."
     :battle if record[Int(Scene.gift)] is :short(_) =>
       "Nobody asked where the weapon had come from."
     :rescue if record[Int(Scene.abduction)] is :short(_) =>
