@@ -1,5 +1,4 @@
 // Where everyone is, and what you have done to them. Only `act` changes what's yours.
-import arrays
 import ./clock { Time }
 import ./map { Place, distance }
 import ./plot { Scene }
@@ -74,7 +73,9 @@ pub spec fn nobody_outruns_you(before: World, after: World) -> Bool {
 }
 
 pub fn World.new() -> World {
-  World { places: arrays.filled_by<actor_count, Place>(at => Actor.all[at].home) }
+  var places = [Place.racecourse; actor_count]
+  for at, actor in Actor.all { places[at] = actor.home }
+  World { places }
 }
 
 pub fn World.place_of(self, actor: Actor) -> Place { @places[Int(actor)] }
@@ -163,9 +164,12 @@ pub spec fn is_done(action: Action, world: World) -> Bool {
 }
 
 fn World.walk(edit self, place: Place) {
-  @places = arrays.filled_by<actor_count, Place>(
-    at => if comes_along(Actor.all[at], @player.holds[at]) { place } else { @places[at] }
-  )
+  var places = @places
+  for at, actor in Actor.all {
+    if comes_along(actor, @hold_on(actor)) { places[at] = place }
+  }
+
+  @places = places
   @player.place = place
 }
 
@@ -180,17 +184,16 @@ pub fn World.pass_turn(edit self, goal_of: fn(Actor) -> Place) {
   require @now < clock.closing
   claim @now == old @now + 1 and nobody_outruns_you(old self, self)
 
-  @places = arrays.filled_by<actor_count, Place>(at => {
-    actor = Actor.all[at]
-    if @is_free(actor) { @places[at].toward(goal_of(actor)) } else { @places[at] }
-  })
-
-  @careers = arrays.filled_by<actor_count, Career>(
-    at => if @careers[at] is :lunching and not @is_free(Actor.all[at]) {
-      :retired
-    } else {
-      @careers[at]
+  var places = @places, careers = @careers
+  for at, actor in Actor.all {
+    if @is_free(actor) {
+      places[at] = @places[at].toward(goal_of(actor))
+    } else if careers[at] is :lunching {
+      careers[at] = :retired
     }
-  )
+  }
+
+  @places = places
+  @careers = careers
   @now += 1
 }
