@@ -1,0 +1,29 @@
+// Helpers for tests that check who is said to have done what.
+import ./plot { Scene }
+import ./troupe { Performer }
+
+// Returns every way to give the scene's parts to different performers who are able to play them.
+pub fn all_casts(scene: Scene) -> List<List<Performer>> {
+  var casts: List<List<Performer>> = [[]]
+  for part in scene.parts {
+    able = troupe.everyone().filter(performer => plot.is_able(performer, part))
+    casts =
+      casts.flat_map(cast => able.filter(next => not cast.has(next)).map(next => cast + [next]))
+  }
+
+  casts
+}
+
+// Expects the text to tell each of these deeds, and to name nobody anywhere else. In a deed, a gap
+// such as <hero> stands for whoever played that part.
+pub fn expect_deeds(text: Str, scene: Scene, cast: [Performer], deeds: [Str]) {
+  var rest = text.lower_ascii().words().list().join(" ")
+  for deed in deeds {
+    var phrase = deed.lower_ascii()
+    for role, part in scene.parts { phrase = phrase.replace("<{part.name}>", cast[role].title()) }
+    expect rest.count(phrase) == 1
+    rest = rest.replace(phrase, "...")
+  }
+
+  expect troupe.everyone().filter(performer => rest.contains(performer.title())) == []
+}
