@@ -1,4 +1,5 @@
 import ./plays
+import ./wording
 import ./world { Action }
 
 fn news_between(before: Epic, after: Epic) -> Text {
@@ -39,6 +40,18 @@ test "a scene in danger is announced, and so is its rescue" {
     == ["Scene I is back on, with you as the Hero and the mop as the Noble Steed."]
 }
 
+// The news of a dropped scene names the part that nobody could play, if there was one.
+fn expect_blamed(news: Str, scene: Scene, shortage: Shortage) {
+  (_, some(rest)) = news.cut_text("DROPPED ===") else panic("the scene was dropped")
+  told = rest.cut_text("Next, ").0
+  expect told.contains("too few players") == (shortage is :too_few)
+  for part in plot.Part.all {
+    expect told.contains("{capitalize(part.title)} has to") == (shortage == :nobody_for(part))
+  }
+
+  expect Scene.all.filter(other => told.contains(script.loss(other))) == [scene]
+}
+
 // Replays a finished day, and checks that each scene was told at its curtain and at no other time.
 fn expect_every_scene_told(day: Epic) {
   var epic = Epic()
@@ -56,6 +69,8 @@ fn expect_every_scene_told(day: Epic) {
         expect news.contains(told)
         expect cast.all(performer => told.lower_ascii().contains(performer.title()))
       }
+
+      if is_due and day.record[at] is :short(shortage) { expect_blamed(news, scene, shortage) }
     }
   }
 }
@@ -99,4 +114,29 @@ test "the recasts that you hear of add up to the cast that plays" (seed: u32) {
 test "you can play the Hero with your arms full" {
   expect news_of([:carry(:ostrich), :volunteer(:race), :wait])
     .contains("without putting down the ostrich")
+}
+
+test "the notice of a scene gives each part to whoever is cast in it" (seed: u32) {
+  _ = plays.play_at_random(seed, (before, _, after) => {
+    scene = after.next_scene() else return
+    if before.next_scene() == scene { return }
+    (_, some(notice)) =
+      news_between(before, after).cut_text("Next, ") else panic("there's a notice")
+    expect notice.contains(scene.heading())
+    match callsheet.cast_scene(after.world, scene) {
+      :cast(cast) => expect wording.billed(notice, scene) == cast
+      :short(_) => expect notice.contains("Scene {scene.numeral} will be dropped")
+    }
+  })
+}
+
+test "you hear of each resignation, and of no other" (seed: u32) {
+  _ = plays.play_at_random(seed, (before, _, after) => {
+    news = news_between(before, after)
+    for actor in Actor.all {
+      has_resigned =
+        before.world.career_of(actor) is :working and after.world.career_of(actor) is :lunching
+      expect news.contains("The {actor.name} resigns") == has_resigned
+    }
+  })
 }

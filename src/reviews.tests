@@ -15,3 +15,16 @@ test "the ostrich's career advances, and no notice is repeated" {
   expect Set.of(printed).size == printed.size
   expect notices(record, :coronation)[0].contains("curtain calls")
 }
+
+test "each notice is about someone in the scene, in the part that they played" (seed: u32) {
+  record = plays.play_at_random(seed, (_, _, _) => {}).record
+  for at, scene in Scene.all {
+    :cast(cast) = record[at] else continue
+    var fitting = List<Str>()
+    for role, part in scene.parts {
+      if cast[role] is :actor(actor) { fitting.extend(cuttings(part, actor)) }
+    }
+
+    expect notices(record, scene).all(notice => fitting.has(notice))
+  }
+}

@@ -1,4 +1,5 @@
 import ./plays
+import ./wording
 
 fn shown(view: fn(edit Page)) -> Page {
   var page = Page()
@@ -37,6 +38,17 @@ test "the program shows what was played, what was dropped and what's to come" {
     .contains("Needs the Hero and the Wise Mentor.")
 }
 
+test "the program gives each part to whoever played it" (seed: u32) {
+  epic = plays.play_at_random(seed, (_, _, _) => {})
+  entries = shown((edit page) => program(epic, edit page)).unwrapped()
+  for at, entry in entries.split_text("Scene ").list()[1..] {
+    match epic.record[at] {
+      :cast(cast) => expect wording.billed(entry, Scene.all[at]) == cast
+      :short(_) => expect entry.contains("DROPPED") and not entry.contains(" as ")
+    }
+  }
+}
+
 test "the inventory has your pies, your load and your friends" {
   epic = plays.after([:carry(:ostrich), :befriend(:squire)])
   expect shown((edit page) => inventory(epic, edit page)).unwrapped()
@@ -47,6 +59,21 @@ test "everyone is listed in exactly one place" (seed: u32) {
   epic = plays.play_at_random(seed, (_, _, _) => {})
   text = shown((edit page) => who(epic, edit page)).unwrapped()
   for actor in Actor.all { expect text.count(actor.title()) == 1 }
+}
+
+test "everyone is listed where they are" (seed: u32) {
+  epic = plays.play_at_random(seed, (_, _, _) => {})
+  var rows = Map<Text, Text>(), label = ""
+  for line in shown((edit page) => who(epic, edit page)).lines {
+    if line.is_empty() { continue }
+    if not line[..14].is_blank() { label = line[..14].trim() }
+    rows.get_or_insert(label, "").add(" {line[14..]}")
+  }
+
+  expect rows.get(epic.world.player.place.name) is some(row) and row.starts_with(" you")
+  for actor in Actor.all {
+    expect rows.get(epic.world.place_of(actor).name) is some(row) and row.contains(actor.title())
+  }
 }
 
 expect status(Epic(), :race) == "[11:30, at the racecourse. Scene I is here at 12:00.]"

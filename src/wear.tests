@@ -30,7 +30,28 @@ test "a change of Hero is owned up to" {
     == "The Hero was you when last seen. The narrator hopes you won't dwell on it."
 }
 
-test "so is a rescue with no abduction" {
+test "whoever is said to have had a part when last seen did have it" (seed: u32) {
+  record = plays.play_at_random(seed, (_, _, _) => {}).record
+  var last_seen = Map<Part, Performer>()
+  for at, scene in Scene.all {
+    :cast(cast) = record[at] else continue
+    var changes = List<Text>()
+    for role, part in scene.parts {
+      if last_seen.get(part) is some(before) and before != cast[role] {
+        changes.push("{capitalize(part.title)} was {before.title()} when last seen.")
+      }
+
+      last_seen[part] = cast[role]
+    }
+
+    if missing_setup(record, scene) is not none { continue }
+    remark = continuity(record, scene)
+    expect (remark is none) == changes.is_empty()
+    if remark is some(text) { expect text.starts_with(changes[0]) }
+  }
+}
+
+test "a rescue with no abduction is owned up to" {
   expect continuity(plays.heckled().record, :rescue) is some(remark)
     and remark.contains("no abduction")
 }

@@ -27,3 +27,10 @@ pub fn expect_deeds(text: Str, scene: Scene, cast: [Performer], deeds: [Str]) {
 
   expect troupe.everyone().filter(performer => rest.contains(performer.title())) == []
 }
+
+// Reads back whom the text gives for each of the scene's parts, as in "the goat as the Hero".
+pub fn billed(text: Str, scene: Scene) -> List<Performer> {
+  scene.parts.flat_map(part => {
+    troupe.everyone().filter(performer => text.contains("{performer.title()} as {part.title}"))
+  })
+}
