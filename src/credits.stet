@@ -19,9 +19,16 @@ spec fn is_cast_as(cast: [Performer], performer: Performer, credit: Credit) -> B
   }
 }
 
+spec fn has_no_repeats(credits: [Credit]) -> Bool {
+  every later in 0..credits.size {
+    every earlier in 0..later { credits[earlier] != credits[later] }
+  }
+}
+
 // Returns what the performer has played, in order.
 pub fn earned(record: [Casting], performer: Performer) -> List<Credit> {
   claim every credit: Credit { result.has(credit) == did_play(record, performer, credit) }
+  claim has_no_repeats(result)  // The ballad counts them.
 
   var credits = List<Credit>()
   for at, scene in Scene.all {
@@ -40,6 +47,8 @@ fn earned_in(scene: Scene, cast: [Performer], performer: Performer) -> List<Cred
   claim every credit: Credit {
     result.has(credit) == (credit.scene == scene and is_cast_as(cast, performer, credit))
   }
+
+  claim has_no_repeats(result)
 
   var credits = List<Credit>()
   for role, part in scene.parts {

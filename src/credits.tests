@@ -1,4 +1,5 @@
 import ./plays
+import ./world { Action }
 
 // Reads the printed credits back, as the text beside each label.
 fn printed(epic: Epic) -> Map<Text, Text> {
@@ -55,7 +56,7 @@ fn expect_accurate(epic: Epic) {
   }
 
   for at, scene in Scene.all {
-    expect (entries.get("Scenes dropped") else "").contains(scene.title)
+    expect (entries.get("Scenes dropped") else "").contains("{scene.title} ({scene.numeral})")
       == (epic.record[at] is :short(_))
   }
 }
@@ -66,4 +67,33 @@ test "the printed credits are accurate when scenes were dropped" {
 
 test "the printed credits are accurate" (seed: u32) {
   expect_accurate(plays.play_at_random(seed, (_, _, _) => {}))
+}
+
+test "each kind of meddling has its own line, which still lists those you let go" {
+  entries = printed(plays.finished([
+    :befriend(:squire),
+    :dismiss(:squire),
+    :walk(:inn),
+    :distract(:cook),
+    :carry(:baguette),
+    :put_down(:baguette),
+  ]))
+  expect entries.get("You befriended") == "the squire"
+  expect entries.get("You distracted") == "the cook"
+  expect entries.get("You carried") == "the baguette"
+  expect entries.get("Fell off") == "you"
+}
+
+test "the credits list exactly whom you befriended, distracted and carried" (seed: u32) {
+  var taken = List<Action>()
+  entries = printed(plays.play_at_random(seed, (_, action, _) => taken.push(action)))
+  for actor in Actor.all {
+    for (label, deed) in [
+      ("You befriended", Action.befriend(actor)),
+      ("You distracted", Action.distract(actor)),
+      ("You carried", Action.carry(actor)),
+    ] {
+      expect (entries.get(label) else "").contains(actor.title()) == taken.has(deed)
+    }
+  }
 }
