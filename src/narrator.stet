@@ -1,7 +1,7 @@
 // Runs the epic: sends the cast toward the next scene, and plays or drops it on the hour.
 import ./callsheet { Casting, Role }
 import ./clock
-import ./map { Place }
+import ./map { Place, distance }
 import ./plot { Scene }
 import ./troupe { Actor, Performer }
 import ./world as stage { Action, World }
@@ -13,6 +13,12 @@ pub type Epic {
 }
   // Every scene is settled when its curtain is due, and none before.
   claim @record.size == @world.now / clock.turns_per_hour
+  // You're only ever in a scene that you asked to be in.
+  claim every scene: Scene {
+    if @record.get(Int(scene)) is some(:cast(cast)) and cast.has(:you) {
+      @world.player.deeds.has(:volunteer(scene))
+    }
+  }
   // History is never rewritten.
   claim every method { @record.starts_with(old @record) }
 
@@ -42,6 +48,8 @@ pub fn Epic.take_turn(edit self, action: Action) {
     @world.now == old @world.now + 1 and stage.is_done(action, @world)
   }
 
+  claim if succeeds { stage.is_all_you_did(action, old @world, @world) }
+  claim distance(old @world.player.place, @world.player.place) <= 1
   claim stage.nobody_outruns_you(old @world, @world)
   claim is_only_your_doing(action, old @world, @world)
 

@@ -59,6 +59,8 @@ pub type World {
   claim every actor: Actor {
     if comes_along(actor, @player.holds[Int(actor)]) { @places[Int(actor)] == @player.place }
   }
+  // An offer to play the Hero is one that you made.
+  claim if @player.volunteered_for is some(scene) { @player.deeds.has(:volunteer(scene)) }
   // Nothing but your own action changes you, your holds, or the place of anyone that you hold.
   claim every pub method except [act] { leaves_you_alone(old self, self) }
 
@@ -104,8 +106,29 @@ pub fn comes_along(actor: Actor, hold: Hold) -> Bool {
   hold.is_carried or (hold.is_friend and actor.kind is :creature)
 }
 
+// What you may do, written apart from the code that refuses the rest.
+spec fn is_allowed(action: Action, world: World) -> Bool {
+  you = world.player
+  match action {
+    :wait => true
+    :walk(place) => distance(you.place, place) == 1
+    :carry(actor) => world.place_of(actor) == you.place
+      and not world.hold_on(actor).is_carried
+      and world.carried().sum(other => other.bulk) + actor.bulk <= 4
+    :put_down(actor) => world.hold_on(actor).is_carried
+    :befriend(actor) =>
+      world.place_of(actor) == you.place and not world.hold_on(actor).is_friend and you.pies > 0
+    :dismiss(actor) => world.place_of(actor) == you.place and world.hold_on(actor).is_friend
+    :distract(actor) => world.place_of(actor) == you.place
+    :eat => you.place is :inn
+    :volunteer(scene) => you.place == scene.stage and scene.parts.has(:hero)
+  }
+}
+
 // Returns why you can't do this now, or none if you can.
 pub fn World.refusal(self, action: Action) -> Refusal? {
+  claim (result is none) == is_allowed(action, self)
+
   match action {
     :walk(place) if distance(@player.place, place) != 1 => :no_road
     :put_down(actor) if not @hold_on(actor).is_carried => :not_carried(actor)
@@ -127,6 +150,7 @@ pub fn World.refusal(self, action: Action) -> Refusal? {
 pub fn World.act(edit self, action: Action) {
   claim fails == ((old self).refusal(action) is not none)
   claim if fails { self == old self } else { is_done(action, self) }
+  claim if succeeds { is_all_you_did(action, old self, self) }
   claim @now == old @now and nobody_outruns_you(old self, self)
 
   if @refusal(action) is some(refusal) { fail refusal }
@@ -161,6 +185,34 @@ pub spec fn is_done(action: Action, world: World) -> Bool {
     :eat => world.player.pies == pies_per_lunch
     :volunteer(scene) => world.player.volunteered_for == scene
   }
+}
+
+// Whether you and your holds show this one action, and nothing else.
+pub spec fn is_all_you_did(action: Action, before: World, after: World) -> Bool {
+  was = before.player
+  place = if action is :walk(goal) { goal } else { was.place }
+  offer: Scene? = if action is :volunteer(scene) { scene } else { was.volunteered_for }
+  pies: Int = match action {
+    :eat => 3
+    :befriend(_) => was.pies - 1
+    else => was.pies
+  }
+
+  after.player.deeds == was.deeds + [action]
+    and after.player.place == place
+    and after.player.volunteered_for == offer
+    and after.player.pies == pies
+    and every actor: Actor { is_held_as_you_chose(action, actor, before, after) }
+}
+
+spec fn is_held_as_you_chose(action: Action, actor: Actor, before: World, after: World) -> Bool {
+  was = before.hold_on(actor)
+  now = after.hold_on(actor)
+  until = if action == :distract(actor) { before.now + 9 } else { was.distracted_until }
+  now.is_carried == (action == :carry(actor) or (was.is_carried and action != :put_down(actor)))
+    and now.is_friend
+      == (action == :befriend(actor) or (was.is_friend and action != :dismiss(actor)))
+    and now.distracted_until == until
 }
 
 fn World.walk(edit self, place: Place) {
