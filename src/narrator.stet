@@ -4,7 +4,7 @@ import ./clock
 import ./map { Place, distance }
 import ./plot { Scene }
 import ./troupe { Actor, Performer }
-import ./world as stage { Action, World }
+import ./world as stage { Action, Career, World }
 
 pub type Epic {
   pub readonly world: World,
@@ -53,9 +53,36 @@ pub fn Epic.take_turn(edit self, action: Action) {
   claim stage.nobody_outruns_you(old @world, @world)
   claim is_only_your_doing(action, old @world, @world)
 
+  // A scene is cast before anyone resigns over it.
+  claim every scene: Scene {
+    if succeeds and @world.now == clock.curtain(scene) {
+      is_settled_fairly(@world.with_careers_of(old @world), scene, @record[Int(scene)])
+    }
+  }
+
+  claim if succeeds {
+    every actor: Actor {
+      @world.career_of(actor) == career_after(old @world, self, actor)
+    }
+  }
+
   @world.act(action)
+  spec acted = @world
   settled = @record.size
   @narrate()
+  prove every actor: Actor {
+    acted.place_of(actor) == (old @world).place_of(actor)
+      or @world.place_of(actor) == acted.place_of(actor)
+  }
+
+  prove stage.nobody_outruns_you(old @world, @world)
+  prove is_only_your_doing(action, old @world, @world)
+  prove every scene: Scene {
+    if @world.now == clock.curtain(scene) {
+      is_settled_fairly(@world.with_careers_of(old @world), scene, @record[Int(scene)])
+    }
+  }
+
   if @record.size > settled { @accept_resignations(Scene.all[settled]) }
 }
 
@@ -88,16 +115,63 @@ spec fn is_where_you_left_them(action: Action, actor: Actor, before: World, afte
   }
 }
 
+// Nobody resigns except over the scene that has just been played, and nobody comes back.
+spec fn career_after(before: World, after: Epic, actor: Actor) -> Career {
+  now = after.world.now
+  hold = after.world.hold_on(actor)
+  is_held = hold.is_carried or hold.is_friend or now <= hold.distracted_until
+  has_resigned = any scene: Scene {
+    now == clock.curtain(scene)
+      and after.record.get(Int(scene)) is some(:cast(cast))
+      and is_offended(scene, cast, actor)
+  }
+
+  match before.career_of(actor) {
+    :working => if has_resigned { :lunching } else { :working }
+    :lunching => if is_held { :retired } else { :lunching }
+    :retired => :retired
+  }
+}
+
+// Whether the actor played their own part beside an understudy, and isn't the ostrich.
+spec fn is_offended(scene: Scene, cast: [Performer], actor: Actor) -> Bool {
+  cast.size <= scene.parts.size
+    and actor is not :ostrich
+    and any role in 0..cast.size {
+      cast[role] == :actor(actor) and scene.parts[role].original() == :actor(actor)
+    }
+    and any role in 0..cast.size { cast[role] != scene.parts[role].original() }
+}
+
 fn Epic.accept_resignations(edit self, scene: Scene) {
   claim stage.leaves_you_alone(old @world, @world) and @world.now == old @world.now
+  claim @world.with_careers_of(old @world) == old @world
+  claim every actor: Actor {
+    has_resigned = @record[Int(scene)] is :cast(cast) and is_offended(scene, cast, actor)
+    @world.career_of(actor) == if has_resigned { :lunching } else { (old @world).career_of(actor) }
+  }
+
   claim every actor: Actor { @world.place_of(actor) == (old @world).place_of(actor) }
 
-  for actor in offended(@record[Int(scene)].roles(scene)) { @world.resign(actor) }
+  leavers = offended(scene, @record[Int(scene)])
+  for at, leaver in leavers {
+    invariant every actor: Actor {
+      @world.career_of(actor)
+        == if leavers[..at].has(actor) { :lunching } else { (old @world).career_of(actor) }
+    }
+
+    @world.resign(leaver)
+  }
 }
 
 // The original cast have their pride, and won't go on again after a scene with an understudy in it.
 // The ostrich has none.
-pub fn offended(roles: [Role]) -> List<Actor> {
+fn offended(scene: Scene, outcome: Casting) -> List<Actor> {
+  claim every actor: Actor {
+    result.has(actor) == (outcome is :cast(cast) and is_offended(scene, cast, actor))
+  }
+
+  roles = outcome.roles(scene)
   if not roles.any(role => role.is_understudy()) { return [] }
   roles.filter_map(role => {
     :actor(actor) = role.performer else return none
@@ -108,6 +182,11 @@ pub fn offended(roles: [Role]) -> List<Actor> {
 fn Epic.narrate(edit self) {
   require @world.now < clock.closing
   claim stage.leaves_you_alone(old @world, @world)
+  claim @world.now == old @world.now + 1 and stage.nobody_outruns_you(old @world, @world)
+  claim every actor: Actor {
+    @world.career_of(actor) == stage.career_next_turn(old @world, actor)
+  }
+
   claim every scene: Scene {
     if @world.now == clock.curtain(scene) { is_settled_fairly(@world, scene, @record[Int(scene)]) }
   }

@@ -74,6 +74,11 @@ pub spec fn nobody_outruns_you(before: World, after: World) -> Bool {
   every actor: Actor { distance(before.place_of(actor), after.place_of(actor)) <= 1 }
 }
 
+// The world as it would be if nobody's career had changed since an earlier time.
+pub spec fn World.with_careers_of(self, earlier: World) -> World {
+  World { ..self, careers: earlier.careers }
+}
+
 pub fn World.new() -> World {
   var places = [Place.racecourse; actor_count]
   for at, actor in Actor.all { places[at] = actor.home }
@@ -152,6 +157,11 @@ pub fn World.act(edit self, action: Action) {
   claim if fails { self == old self } else { is_done(action, self) }
   claim if succeeds { is_all_you_did(action, old self, self) }
   claim @now == old @now and nobody_outruns_you(old self, self)
+  claim @careers == old @careers
+  claim every actor: Actor {
+    is_brought = succeeds and comes_along(actor, @hold_on(actor))
+    @place_of(actor) == if is_brought { @player.place } else { (old self).place_of(actor) }
+  }
 
   if @refusal(action) is some(refusal) { fail refusal }
   match action {
@@ -227,14 +237,23 @@ fn World.walk(edit self, place: Place) {
 
 pub fn World.resign(edit self, actor: Actor) {
   claim @now == old @now and @places == old @places
+  claim every other: Actor {
+    @career_of(other) == if other == actor { :lunching } else { (old self).career_of(other) }
+  }
 
   @careers[Int(actor)] = :lunching
+}
+
+pub spec fn career_next_turn(world: World, actor: Actor) -> Career {
+  career = world.career_of(actor)
+  if career is :lunching and not world.is_free(actor) { :retired } else { career }
 }
 
 // Lets a turn pass, in which each free actor travels one road toward their goal.
 pub fn World.pass_turn(edit self, goal_of: fn(Actor) -> Place) {
   require @now < clock.closing
   claim @now == old @now + 1 and nobody_outruns_you(old self, self)
+  claim every actor: Actor { @career_of(actor) == career_next_turn(old self, actor) }
 
   var places = @places, careers = @careers
   for at, actor in Actor.all {
