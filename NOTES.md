@@ -31,8 +31,8 @@
 - You can only play the Hero, and only by asking on the stage of the next scene.
 - Top billing is cast first, and may take someone from a lesser role. A role goes back to someone
   better if they come free in time.
-- While a scene is short of a part, the others still go to the stage. It's dropped at its curtain,
-  and never staged late or elsewhere.
+- While a scene is short, stand-bys go to the stage for as many of its parts as can be filled at
+  once, in case someone comes free. It's dropped at its curtain, and never staged late or elsewhere.
 - After a scene with an understudy in it, those who played their own parts resign for good, except
   you and the ostrich. They go to the inn, but once you've held them they stay where you leave them.
 - Anyone else who has no role stays where they are.

@@ -70,19 +70,12 @@ pub fn cast_scene(world: World, scene: Scene) -> Casting {
   :short(:nobody_for(scene.parts[role]))
 }
 
-// Returns who should be making for the stage. If the scene is short, the best of the rest stand by,
-// in case someone comes free.
+// Returns who should be making for the stage. If the scene is short, as many of its parts are
+// covered as can be, in case someone comes free.
 pub fn called(world: World, scene: Scene) -> List<Performer> {
   if cast_scene(world, scene) is :cast(cast) { return cast }
-  var standbys = List<Performer>()
-  for part in scene.parts {
-    candidates = shortlist(world, scene, part)
-    if candidates.first_where(other => not standbys.has(other)) is some(best) {
-      standbys.push(best)
-    }
-  }
-
-  standbys
+  shortlists = scene.parts.map(part => shortlist(world, scene, part))
+  casting.fullest_cast(shortlists).filter_map(standby => standby)
 }
 
 // Returns everyone who could play the part by the time that the curtain rises, best first.

@@ -72,3 +72,23 @@ fn complete(shortlists: [List<Performer>], chosen: [Performer]) -> List<Performe
 
   none
 }
+
+// Fills as many of the roles as can be filled at once, with none for each of the rest. Of the ways
+// to do that, it takes the best in order of billing.
+pub fn fullest_cast(shortlists: [List<Performer>]) -> List<Performer?> { fill(shortlists, []) }
+
+// Returns the fullest cast that begins with those already chosen.
+fn fill(shortlists: [List<Performer>], chosen: [Performer?]) -> List<Performer?> {
+  role = chosen.size
+  if role == shortlists.size { return copy chosen }
+
+  // The choices go from worst to best, so that a tie goes to the better performer.
+  var fullest = fill(shortlists, chosen + [none])
+  for candidate in reverse shortlists[role] {
+    if chosen.has(candidate) { continue }
+    cast = fill(shortlists, chosen + [candidate])
+    if cast.count(seat => seat is none) <= fullest.count(seat => seat is none) { fullest = cast }
+  }
+
+  fullest
+}

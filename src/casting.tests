@@ -15,3 +15,30 @@ test "there's no cast if a role has nobody, or two roles have the same somebody"
   expect best_cast([[ostrich], []]) is none
   expect best_cast([[ostrich], [ostrich]]) is none
 }
+
+test "a scene that's short has as many roles filled as can be, and top billing wins a tie" {
+  expect fullest_cast([[], [ostrich, goose], [ostrich]]) == [none, goose, ostrich]
+  expect fullest_cast([[ostrich, goose], [], [ostrich, goat]]) == [ostrich, none, goat]
+  expect fullest_cast([[ostrich], [ostrich]]) == [ostrich, none]
+  expect fullest_cast([[], []]) == [none, none]
+}
+
+type Player = ostrich | goat | goose | cook | mop
+type Shortlist = List<Player> where it.size <= 4
+type Shortlists = List<Shortlist> where it.size <= 4
+
+fn performer_for(player: Player) -> Performer {
+  :actor(troupe.Actor.from_name(player.name) else panic("each player is an actor"))
+}
+
+test "whoever comes free late, the best cast needs only them and the stand-bys" (
+  players: Shortlists,
+) {
+  shortlists = players.map(list => list.map(player => performer_for(player)))
+  for choice in 0..32 {
+    late = Player.all.filter(player => (choice >> Int(player)) % 2 == 1).map(p => performer_for(p))
+    standbys = fullest_cast(shortlists.map(list => list.filter(other => not late.has(other))))
+    on_stage = shortlists.map(list => list.filter(other => late.has(other) or standbys.has(other)))
+    expect best_cast(on_stage) == best_cast(shortlists)
+  }
+}

@@ -1,4 +1,5 @@
 import ./plays
+import ./plot { Part }
 
 test "the quest goes on without you" {
   epic = plays.finished([:walk(:inn)])
@@ -92,4 +93,71 @@ test "the rest of the cast stand by for a scene that's short, so the right part 
   while epic.next_scene() == :gift { epic.take_turn(:wait) }
   expect epic.world.place_of(:ostrich) == :pond
   expect epic.record.last() == :short(:nobody_for(:blade))
+}
+
+// A plain model of who can be had for a part if you stand by until the curtain, best first. It
+// counts anyone whose distraction will wear off in time.
+fn to_be_had(world: World, scene: Scene, part: Part) -> List<Performer> {
+  has_offered = world.player.volunteered_for == scene and world.player.place == scene.stage
+  var performers: List<Performer> = if has_offered and part is :hero { [:you] } else { [] }
+  for actor in plot.talent_for(part) {
+    hold = world.hold_on(actor)
+    if hold.is_carried or hold.is_friend or world.career_of(actor) is not :working { continue }
+    arrival = max(world.now, hold.distracted_until) + distance(world.place_of(actor), scene.stage)
+    if arrival <= clock.curtain(scene) { performers.push(:actor(actor)) }
+  }
+
+  performers
+}
+
+// Lists every cast that can be had, in order of merit, and returns the first.
+fn best_to_be_had(world: World, scene: Scene) -> List<Performer>? {
+  var casts: List<List<Performer>> = [[]]
+  for part in scene.parts {
+    able = to_be_had(world, scene, part)
+    casts =
+      casts.flat_map(cast => able.filter(next => not cast.has(next)).map(next => cast + [next]))
+  }
+
+  casts.first()
+}
+
+// Stands by until the next curtain, and expects the scene to be played as the model says.
+fn expect_best_cast_plays(epic: Epic) {
+  scene = epic.next_scene() else return
+  var later = copy epic
+  while later.next_scene() == scene { later.take_turn(:wait) }
+  match best_to_be_had(epic.world, scene) {
+    some(cast) => expect later.record[Int(scene)] == :cast(cast)
+    none => expect later.record[Int(scene)] is :short(_)
+  }
+}
+
+test "if you stand by, the best cast to be had plays, even in a scene that's short now" (
+  seed: u32,
+) {
+  _ = plays.sabotage_at_random(seed, (_, _, epic) => expect_best_cast_plays(epic))
+}
+
+test "a scene that's short isn't lost because one stand-by was called for two parts" {
+  // The mop is the best Lady left and the only Blade, so the bucket has to set off before the
+  // goat and the cook come to their senses.
+  var epic = plays.after([
+    :distract(:ostrich),
+    :carry(:squire),
+    :befriend(:goose),
+    :walk(:pond),
+    :distract(:cook),
+    :distract(:goat),
+    :distract(:cook),
+    :distract(:naiad),
+    :distract(:sword),
+    :wait,
+    :distract(:ostrich),
+    :distract(:hedgehog),
+    :distract(:baguette),
+  ])
+  expect epic.casting_of(:gift) == :short(:nobody_for(:hero))
+  while epic.next_scene() == :gift { epic.take_turn(:wait) }
+  expect epic.record.last() == :cast([:actor(:cook), :actor(:bucket), :actor(:mop)])
 }

@@ -74,3 +74,18 @@ fn heckle(world: World, scene: Scene) -> Action {
 
   :wait
 }
+
+// Plays a day as a heckler who sometimes acts at random, so that scenes are often short of players
+// and those who are held often come free. Shows each turn to `check`, as `play_at_random` does.
+pub fn sabotage_at_random(seed: u32, check: fn(Epic, Action, Epic)) -> Epic {
+  var epic = Epic.new(), rng = random.new(seed)
+  while epic.next_scene() is some(scene) {
+    before = copy epic
+    any_action = rng.choice(legal_actions(epic)) else panic("you can always wait")
+    action = if rng.below(3) == 0 { any_action } else { heckle(epic.world, scene) }
+    epic.take_turn(action)
+    check(before, action, epic)
+  }
+
+  epic
+}
