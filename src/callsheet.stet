@@ -39,6 +39,24 @@ pub spec fn is_fair(world: World, scene: Scene, cast: [Performer]) -> Bool {
     and every role in 0..cast.size { may_play(world, scene, scene.parts[role], cast[role]) }
 }
 
+// Like `may_play`, except that a distraction may still have to wear off before they set out.
+pub spec fn may_yet_play(world: World, scene: Scene, part: Part, performer: Performer) -> Bool {
+  :actor(actor) = performer else return may_play(world, scene, part, performer)
+  hold = world.hold_on(actor)
+  sets_out = max(world.now, hold.distracted_until)
+  plot.is_able(performer, part)
+    and not (hold.is_carried or hold.is_friend)
+    and world.career_of(actor) is :working
+    and sets_out + distance(world.place_of(actor), scene.stage) <= clock.curtain(scene)
+}
+
+// Whether this cast could be on the stage in time, if you stood by.
+pub spec fn can_be_had(world: World, scene: Scene, cast: [Performer]) -> Bool {
+  cast.size == scene.parts.size
+    and casting.is_distinct(cast)
+    and every role in 0..cast.size { may_yet_play(world, scene, scene.parts[role], cast[role]) }
+}
+
 // A lower rank is better, and you come before all of your understudies.
 spec fn rank(part: Part, performer: Performer) -> Int {
   :actor(actor) = performer else return -1
@@ -54,14 +72,45 @@ pub spec fn is_best(scene: Scene, cast: [Performer], other: [Performer]) -> Bool
   }
 }
 
+// Only those who could play in the scene are called. If it can be cast, they're its best cast.
+pub spec fn is_right_call(world: World, scene: Scene, call: [Performer]) -> Bool {
+  call.size <= scene.parts.size
+    and every performer in call {
+      any part in scene.parts { may_play(world, scene, part, performer) }
+    }
+    and every other: List<Performer> {
+      if is_fair(world, scene, other) {
+        is_fair(world, scene, call) and is_best(scene, call, other)
+      }
+    }
+}
+
+// Whether this cast can be had, and all of them who are free to set out now have been called.
+pub spec fn is_on_its_way(
+  world: World,
+  scene: Scene,
+  cast: [Performer],
+  call: [Performer],
+) -> Bool {
+  can_be_had(world, scene, cast) and every role in 0..cast.size {
+    call.has(cast[role]) or not may_play(world, scene, scene.parts[role], cast[role])
+  }
+}
+
 pub fn cast_scene(world: World, scene: Scene) -> Casting {
   claim if result is :cast(cast) { is_fair(world, scene, cast) }
   claim every other: List<Performer> {
-    if is_fair(world, scene, other) { result is :cast(_) }
+    if is_fair(world, scene, other) { result is :cast(cast) and is_best(scene, cast, other) }
   }
 
   claim if result is :short(:nobody_for(part)) {
     scene.parts.has(part) and every anyone: Performer { not may_play(world, scene, part, anyone) }
+  }
+
+  claim if result is :short(:too_few) {
+    every part in scene.parts {
+      any anyone: Performer { may_play(world, scene, part, anyone) }
+    }
   }
 
   shortlists = scene.parts.map(part => shortlist(world, scene, part))
@@ -73,9 +122,32 @@ pub fn cast_scene(world: World, scene: Scene) -> Casting {
 // Returns who should be making for the stage. If the scene is short, as many of its parts are
 // covered as can be, in case someone comes free.
 pub fn called(world: World, scene: Scene) -> List<Performer> {
-  if cast_scene(world, scene) is :cast(cast) { return cast }
+  claim is_right_call(world, scene, result)
+
+  // Nobody is left at home whom the scene can't do without.
+  claim every hope: List<Performer> {
+    if can_be_had(world, scene, hope) {
+      any cast: List<Performer> { is_on_its_way(world, scene, cast, result) }
+    }
+  }
+
+  if cast_scene(world, scene) is :cast(cast) {
+    prove is_on_its_way(world, scene, cast, cast)
+    return cast
+  }
+
   shortlists = scene.parts.map(part => shortlist(world, scene, part))
-  casting.fullest_cast(shortlists).filter_map(standby => standby)
+  seats = casting.fullest_cast(shortlists)
+  standbys = seats.filter_map(seat => seat)
+  prove every performer: Performer { standbys.has(performer) == seats.has(performer) }
+  prove every hope: List<Performer> {
+    if can_be_had(world, scene, hope) {
+      casting.is_cast_with_latecomers(shortlists, hope)
+        and is_on_its_way(world, scene, casting.with_standbys(shortlists, seats, hope), standbys)
+    }
+  }
+
+  standbys
 }
 
 // Returns everyone who could play the part by the time that the curtain rises, best first.

@@ -73,22 +73,118 @@ fn complete(shortlists: [List<Performer>], chosen: [Performer]) -> List<Performe
   none
 }
 
+// Like `is_cast`, except that a role may be vacant, and that the later roles may be still to
+// choose.
+spec fn is_partial_cast(shortlists: [List<Performer>], seats: [Performer?]) -> Bool {
+  seats.size <= shortlists.size and every role in 0..seats.size {
+    if seats[role] is some(performer) {
+      shortlists[role].has(performer) and every earlier in 0..role { seats[earlier] != seats[role] }
+    }
+  }
+}
+
+spec fn vacancies(seats: [Performer?]) -> Int { seats.count(seat => seat is none) }
+
+pub spec fn is_fullest(shortlists: [List<Performer>], seats: [Performer?]) -> Bool {
+  seats.size == shortlists.size
+    and is_partial_cast(shortlists, seats)
+    and every other: List<Performer?> {
+      if other.size == shortlists.size and is_partial_cast(shortlists, other) {
+        vacancies(seats) <= vacancies(other)
+      }
+    }
+}
+
+spec fn begins_with(seats: [Performer?], chosen: [Performer?]) -> Bool {
+  chosen.size <= seats.size and every role in 0..chosen.size { seats[role] == chosen[role] }
+}
+
 // Fills as many of the roles as can be filled at once, with none for each of the rest. Of the ways
 // to do that, it takes the best in order of billing.
-pub fn fullest_cast(shortlists: [List<Performer>]) -> List<Performer?> { fill(shortlists, []) }
+pub fn fullest_cast(shortlists: [List<Performer>]) -> List<Performer?> {
+  claim is_fullest(shortlists, result)
+
+  fill(shortlists, [])
+}
 
 // Returns the fullest cast that begins with those already chosen.
 fn fill(shortlists: [List<Performer>], chosen: [Performer?]) -> List<Performer?> {
+  proved require is_partial_cast(shortlists, chosen)
+  claim result.size == shortlists.size and is_partial_cast(shortlists, result)
+  claim every other: List<Performer?> {
+    if other.size == shortlists.size
+        and is_partial_cast(shortlists, other)
+        and begins_with(other, chosen) {
+      vacancies(result) <= vacancies(other)
+    }
+  }
+
   role = chosen.size
   if role == shortlists.size { return copy chosen }
 
   // The choices go from worst to best, so that a tie goes to the better performer.
   var fullest = fill(shortlists, chosen + [none])
-  for candidate in reverse shortlists[role] {
+  for at, candidate in reverse shortlists[role] {
+    invariant fullest.size == shortlists.size and is_partial_cast(shortlists, fullest)
+    invariant every other: List<Performer?> {
+      if other.size == shortlists.size
+          and is_partial_cast(shortlists, other)
+          and begins_with(other, chosen) {
+        vacancies(fullest) <= vacancies(other)
+          or any untried in 0..at { other[role] == shortlists[role][untried] }
+      }
+    }
+
     if chosen.has(candidate) { continue }
     cast = fill(shortlists, chosen + [candidate])
     if cast.count(seat => seat is none) <= fullest.count(seat => seat is none) { fullest = cast }
   }
 
   fullest
+}
+
+// Whether everyone in the cast is on their role's shortlist, or is a latecomer who is on none.
+pub spec fn is_cast_with_latecomers(shortlists: [List<Performer>], cast: [Performer]) -> Bool {
+  cast.size == shortlists.size and is_distinct(cast) and every role in 0..cast.size {
+    shortlists[role].has(cast[role]) or every list in shortlists { not list.has(cast[role]) }
+  }
+}
+
+spec fn differences(seats: [Performer?], cast: [Performer]) -> Int {
+  range_list(0, seats.size).count(role => seats.get(role) != some(cast.get(role)))
+}
+
+// Reworks a cast so that it needs nobody but its latecomers and the stand-bys. So a scene loses
+// nothing if everyone else stays at home.
+pub spec fn with_standbys(
+  shortlists: [List<Performer>],
+  seats: [Performer?],
+  cast: [Performer],
+) -> [Performer] {
+  require shortlists.size <= 1 << 48
+  require is_fullest(shortlists, seats) and is_cast_with_latecomers(shortlists, cast)
+  decreases differences(seats, cast)
+  claim result.size == cast.size and is_distinct(result)
+  claim every role in 0..cast.size {
+    (result[role] == cast[role] or seats[role] == result[role])
+      and (seats.has(result[role]) or not shortlists[role].has(result[role]))
+  }
+
+  role = range_list(0, cast.size)
+      .first_where(at => shortlists[at].has(cast[at]) and not seats.has(cast[at]))
+    else return cast
+
+  // The role has a stand-by, or else the cast's performer would have made the seats fuller.
+  swapped = seats.with_item_at(role, cast[role])
+  prove is_partial_cast(shortlists, swapped)
+  prove vacancies(seats) <= vacancies(swapped)
+  prove seats[role] is not none
+  prove vacancies(swapped) == vacancies(seats)
+  prove is_fullest(shortlists, swapped)
+  standby = seats[role] else return cast
+  rest = with_standbys(shortlists, swapped, cast)
+  prove not swapped.has(standby)
+  prove rest[role] == cast[role]
+  prove not rest.has(standby)
+  rest.with_item_at(role, standby)
 }
