@@ -97,21 +97,24 @@ pub spec fn is_on_its_way(
   }
 }
 
+// A part is blamed if nobody may play it, and the numbers only if every part has somebody.
+pub spec fn is_true_excuse(world: World, scene: Scene, shortage: Shortage) -> Bool {
+  match shortage {
+    :nobody_for(part) => scene.parts.has(part)
+      and every anyone: Performer { not may_play(world, scene, part, anyone) }
+    :too_few => every part in scene.parts {
+      any anyone: Performer { may_play(world, scene, part, anyone) }
+    }
+  }
+}
+
 pub fn cast_scene(world: World, scene: Scene) -> Casting {
   claim if result is :cast(cast) { is_fair(world, scene, cast) }
   claim every other: List<Performer> {
     if is_fair(world, scene, other) { result is :cast(cast) and is_best(scene, cast, other) }
   }
 
-  claim if result is :short(:nobody_for(part)) {
-    scene.parts.has(part) and every anyone: Performer { not may_play(world, scene, part, anyone) }
-  }
-
-  claim if result is :short(:too_few) {
-    every part in scene.parts {
-      any anyone: Performer { may_play(world, scene, part, anyone) }
-    }
-  }
+  claim if result is :short(shortage) { is_true_excuse(world, scene, shortage) }
 
   shortlists = scene.parts.map(part => shortlist(world, scene, part))
   if casting.best_cast(shortlists) is some(cast) { return :cast(cast) }

@@ -2,7 +2,7 @@
 import ./callsheet { Casting, Role }
 import ./clock
 import ./map { Place, distance }
-import ./plot { Scene }
+import ./plot { Part, Scene }
 import ./troupe { Actor, Performer }
 import ./world as stage { Action, Career, World }
 
@@ -53,6 +53,15 @@ pub fn Epic.take_turn(edit self, action: Action) {
   claim stage.nobody_outruns_you(old @world, @world)
   claim is_only_your_doing(action, old @world, @world)
 
+  claim if succeeds and (old self).next_scene() is some(scene) {
+    is_directed_fairly((old @world).just_after(action), @world, scene)
+  }
+
+  // If the scene could be cast in time once you had acted, then the narrator doesn't lose it.
+  claim if succeeds and (old self).next_scene() is some(scene) {
+    if is_castable((old @world).just_after(action), scene) { is_safe(self, scene) }
+  }
+
   // A scene is cast before anyone resigns over it.
   claim every scene: Scene {
     if succeeds and @world.now == clock.curtain(scene) {
@@ -68,6 +77,7 @@ pub fn Epic.take_turn(edit self, action: Action) {
 
   @world.act(action)
   spec acted = @world
+  prove acted == (old @world).just_after(action)
   settled = @record.size
   @narrate()
   prove every actor: Actor {
@@ -77,6 +87,13 @@ pub fn Epic.take_turn(edit self, action: Action) {
 
   prove stage.nobody_outruns_you(old @world, @world)
   prove is_only_your_doing(action, old @world, @world)
+
+  // Time passing doesn't change who is working, so it doesn't change who may play.
+  prove every scene: Scene, part: Part, performer: Performer {
+    callsheet.may_play(@world.with_careers_of(old @world), scene, part, performer)
+      == callsheet.may_play(@world, scene, part, performer)
+  }
+
   prove every scene: Scene {
     if @world.now == clock.curtain(scene) {
       is_settled_fairly(@world.with_careers_of(old @world), scene, @record[Int(scene)])
@@ -113,6 +130,36 @@ spec fn is_where_you_left_them(action: Action, actor: Actor, before: World, afte
   } else {
     true
   }
+}
+
+// Those who are called go one road toward the stage, those who are free to go to lunch go toward
+// the inn, and nobody else moves.
+spec fn is_directed_fairly(before: World, after: World, scene: Scene) -> Bool {
+  any call: List<Performer> {
+    callsheet.is_right_call(before, scene, call) and every actor: Actor {
+      after.place_of(actor) == next_place(before, scene, call, actor)
+    }
+  }
+}
+
+spec fn next_place(world: World, scene: Scene, call: [Performer], actor: Actor) -> Place {
+  place = world.place_of(actor)
+  if call.has(:actor(actor)) { return place.toward(scene.stage) }
+  if world.career_of(actor) is :lunching and world.is_free(actor) {
+    place.toward(:inn)
+  } else {
+    place
+  }
+}
+
+spec fn is_castable(world: World, scene: Scene) -> Bool {
+  any cast: List<Performer> { callsheet.can_be_had(world, scene, cast) }
+}
+
+// Whether the scene has been played, or still can be.
+spec fn is_safe(epic: Epic, scene: Scene) -> Bool {
+  outcome = epic.record.get(Int(scene)) else return is_castable(epic.world, scene)
+  outcome is :cast(_)
 }
 
 // Nobody resigns except over the scene that has just been played, and nobody comes back.
@@ -191,6 +238,11 @@ fn Epic.narrate(edit self) {
     if @world.now == clock.curtain(scene) { is_settled_fairly(@world, scene, @record[Int(scene)]) }
   }
 
+  claim if (old self).next_scene() is some(scene) {
+    is_directed_fairly(old @world, @world, scene)
+      and if is_castable(old @world, scene) { is_safe(self, scene) }
+  }
+
   scene = @next_scene() else panic("there's a scene to come until closing time")
   called = callsheet.called(@world, scene)
   before = copy @world
@@ -199,6 +251,17 @@ fn Epic.narrate(edit self) {
     if before.career_of(actor) is :lunching { :inn } else { before.place_of(actor) }
   })
 
+  prove every actor: Actor {
+    @world.place_of(actor) == next_place(before, scene, called, actor)
+  }
+
+  prove is_directed_fairly(before, @world, scene)
+  prove every cast: List<Performer> {
+    if callsheet.is_on_its_way(before, scene, cast, called) {
+      callsheet.can_be_had(@world, scene, cast)
+    }
+  }
+
   if @world.now == clock.curtain(scene) { @record.push(settle(@world, scene)) }
 }
 
@@ -206,12 +269,17 @@ fn Epic.narrate(edit self) {
 fn settle(world: World, scene: Scene) -> Casting {
   proved require world.now == clock.curtain(scene)
   claim is_settled_fairly(world, scene, result)
+  claim if is_castable(world, scene) { result is :cast(_) }
+
+  prove every cast: List<Performer> {
+    if callsheet.can_be_had(world, scene, cast) { callsheet.is_fair(world, scene, cast) }
+  }
 
   callsheet.cast_scene(world, scene)
 }
 
 // A scene is played by the best fair cast, all of whom are on its stage. It's dropped only if no
-// cast would be fair.
+// cast would be fair, and for the true reason.
 spec fn is_settled_fairly(world: World, scene: Scene, outcome: Casting) -> Bool {
   match outcome {
     :cast(cast) => callsheet.is_fair(world, scene, cast)
@@ -219,7 +287,8 @@ spec fn is_settled_fairly(world: World, scene: Scene, outcome: Casting) -> Bool 
       and every other: List<Performer> {
         if callsheet.is_fair(world, scene, other) { callsheet.is_best(scene, cast, other) }
       }
-    :short(_) => every other: List<Performer> { not callsheet.is_fair(world, scene, other) }
+    :short(shortage) => callsheet.is_true_excuse(world, scene, shortage)
+      and every other: List<Performer> { not callsheet.is_fair(world, scene, other) }
   }
 }
 

@@ -1,5 +1,4 @@
 import ./plays
-import ./plot { Part }
 
 test "the quest goes on without you" {
   epic = plays.finished([:walk(:inn)])

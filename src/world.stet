@@ -182,6 +182,13 @@ pub fn World.act(edit self, action: Action) {
   @player.deeds.push(action)
 }
 
+// The world partway through a turn, when you have acted and the narrator hasn't yet.
+pub spec fn World.just_after(self, action: Action) -> World {
+  var world = self
+  world.act(action) catch _ {}
+  world
+}
+
 // Whether the world shows that you took this action.
 pub spec fn is_done(action: Action, world: World) -> Bool {
   match action {
@@ -254,6 +261,11 @@ pub fn World.pass_turn(edit self, goal_of: fn(Actor) -> Place) {
   require @now < clock.closing
   claim @now == old @now + 1 and nobody_outruns_you(old self, self)
   claim every actor: Actor { @career_of(actor) == career_next_turn(old self, actor) }
+  claim every actor: Actor {
+    if (old self).is_free(actor) {
+      @place_of(actor) == (old self).place_of(actor).toward(goal_of(actor))
+    }
+  }
 
   var places = @places, careers = @careers
   for at, actor in Actor.all {
