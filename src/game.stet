@@ -33,6 +33,11 @@ pub fn Game.opening(self) -> Page {
 
 pub fn Game.respond(edit self, line: Str) -> Page {
   require not @is_over()
+  claim if commands.parse(line) returns command {
+    did_only_as_told(command, old @epic, @epic)
+  } else {
+    @epic == old @epic
+  }
 
   var page = Page()
   @obey(commands.parse(line), edit page) catch Confusion(confusion) {
@@ -41,6 +46,28 @@ pub fn Game.respond(edit self, line: Str) -> Page {
 
   @sign_off(edit page)
   page
+}
+
+// Your earlier deeds stand, and each new one is of a kind that the command asks for.
+spec fn did_only_as_told(command: Command, before: Epic, after: Epic) -> Bool {
+  earlier = before.world.player.deeds
+  deeds = after.world.player.deeds
+  earlier.is_prefix_of(deeds)
+    and every at in earlier.size..deeds.size { asks_for(command, deeds[at]) }
+}
+
+spec fn asks_for(command: Command, deed: Action) -> Bool {
+  match deed {
+    :wait => command is :wait | :nap | :lunch | :perform | :quit
+    :walk(_) => command is :go(_) | :head(_) | :seek(_) | :lunch
+    :carry(actor) => command == :apply(:carry, actor)
+    :put_down(actor) => command == :apply(:put_down, actor)
+    :befriend(actor) => command == :apply(:befriend, actor)
+    :dismiss(actor) => command == :apply(:dismiss, actor)
+    :distract(actor) => command == :apply(:distract, actor)
+    :eat => command is :lunch
+    :volunteer(_) => command is :perform
+  }
 }
 
 fn Game.sign_off(self, edit page: Page) {
@@ -54,6 +81,8 @@ fn Game.sign_off(self, edit page: Page) {
 }
 
 fn Game.obey(edit self, command: Command, edit page: Page) {
+  claim did_only_as_told(command, old @epic, @epic)
+
   scene = @epic.next_scene() else panic("the game is over")
   here = @epic.world.player.place
   turns_left = clock.curtain(scene) - @epic.world.now
@@ -117,6 +146,8 @@ fn Game.visit(edit self, goal: Place, edit page: Page) {
 }
 
 fn Game.walk_to(edit self, goal: Place, edit page: Page) {
+  claim did_only_as_told(:go(goal), old @epic, @epic)
+
   page.say(replies.setting_off(@epic, goal))
   for place in @epic.world.player.place.route(goal) { @spend(:walk(place), 1, edit page) }
 }
@@ -124,6 +155,12 @@ fn Game.walk_to(edit self, goal: Place, edit page: Page) {
 // Takes the action, and then waits until this many turns have passed in all, or the day has ended.
 // An action that's refused takes no time.
 fn Game.spend(edit self, action: Action, turns: Int, edit page: Page) {
+  spec earlier = (old @epic).world.player.deeds
+  claim earlier.is_prefix_of(@epic.world.player.deeds)
+  claim every deed in @epic.world.player.deeds[earlier.size..] {
+    deed == action or (turns > 1 and deed is :wait)
+  }
+
   for turn in 0..turns {
     if @is_over() { return }
     step = if turn == 0 { action } else { :wait }

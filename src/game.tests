@@ -1,4 +1,5 @@
 import random
+import ./plot { Scene }
 
 // Returns the game after these lines, and its answer to the last of them.
 fn play(lines: [Str]) -> (Game, Text) {
@@ -111,4 +112,74 @@ test "any day of typing fits the page, and ends with the ballad" (seed: u32) {
 
   expect answer.lines.has("THE BALLAD OF WHAT ACTUALLY HAPPENED")
   expect answer.lines.last() == "THE END"
+}
+
+// A plain model of the turns that a command asks for, if nothing is refused and the day is long.
+fn turns_asked_for(command: Command, epic: Epic) -> List<Action> {
+  world = epic.world
+  here = world.player.place
+  to_the_hour = 6 - world.now % 6
+  match command {
+    :wait => [:wait]
+    :nap => List.filled(to_the_hour, Action.wait)
+    :quit => List.filled(clock.closing - world.now, Action.wait)
+    :perform =>
+      [Action.volunteer(Scene.all[world.now / 6])] + List.filled(to_the_hour - 1, Action.wait)
+    :lunch => walk_between(here, :inn) + [Action.eat, :wait, :wait]
+    :go(place) => walk_between(here, place)
+    :seek(actor) => walk_between(here, world.place_of(actor))
+    :head(direction) => walk_between(here, here.neighbor(direction) else here)
+    :apply(:carry, actor) => [:carry(actor)]
+    :apply(:put_down, actor) => [:put_down(actor)]
+    :apply(:befriend, actor) => [:befriend(actor)]
+    :apply(:dismiss, actor) => [:dismiss(actor)]
+    :apply(:distract, actor) => [:distract(actor)]
+    else => []
+  }
+}
+
+fn walk_between(from: Place, to: Place) -> List<Action> {
+  from.route(to).map(place => Action.walk(place))
+}
+
+test "each command takes just the turns that it asks for" (seed: u32) {
+  var game = Game(), rng = random.new(seed), model = Epic()
+  while not game.is_over() {
+    line = match rng.below(40) {
+      0 => "quit"
+      1..=3 => "find {Actor.all[rng.below(Actor.all.size)].name}"
+      else => random_line(edit rng, game)
+    }
+
+    for action in turns_asked_for(commands.parse(line), model) {
+      if model.next_scene() is none or model.world.refusal(action) is not none { break }
+      model.take_turn(action)
+    }
+
+    _ = game.respond(line)
+    expect game.epic == model
+  }
+}
+
+test "whatever you type, you hear of each scene as it ends, and then get that day's ballad" (
+  seed: u32,
+) {
+  var game = Game(), rng = random.new(seed), answer = Page()
+  while not game.is_over() {
+    settled = game.epic.record.size
+    answer = game.respond(random_line(edit rng, game))
+    var headlines = List<Text>()
+    for at in settled..game.epic.record.size {
+      scene = Scene.all[at]
+      fate = if game.epic.record[at] is :cast(_) { "" } else { ": DROPPED" }
+      headlines.push("=== {(at + 11) % 12 + 1}:00  {scene.heading()}{fate} ===")
+    }
+
+    expect answer.lines.filter(line => line.starts_with("===")) == headlines
+  }
+
+  var ending = Page()
+  ballad.sing(game.epic, edit ending)
+  credits.roll(game.epic, edit ending)
+  expect answer.lines.last_items(ending.lines.size + 1) == ending.lines + ["THE END"]
 }
