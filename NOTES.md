@@ -23,6 +23,8 @@
   act first in a turn, and then the narrator recasts and the cast walks one road.
 - A road, or one piece of meddling, takes a turn, and lunch takes three. Looking, talking, and
   anything that's refused or not understood take none.
+- Meddling is never guessed at. The name has to follow the verb, so "take a look at the goose" and
+  "get off the ostrich" aren't understood, and pick nobody up.
 - You start with one pie, and lunch makes it three. A friend costs a pie and refuses all roles. A
   creature who's your friend follows you, even while distracted, and a prop stays where it is.
 - A distraction lasts ninety minutes from the last time that you caused it.

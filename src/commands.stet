@@ -27,11 +27,12 @@ pub type Confusion = unknown_verb | no_destination | no_actor | several_actors |
 
 const fillers: [Str] = [
   "the", "a", "an", "my", "some", "to", "at", "for", "until", "on", "in", "into", "up", "off",
-  "down", "away", "around", "back", "please",
+  "down", "away", "around", "back", "please", "this", "that",
 ]
 
 pub fn parse(line: Str) -> Command {
-  words = meaningful_words(line)
+  typed = typed_words(line)
+  words = typed.filter(word => not fillers.has(word))
   if whole_phrase(words.join(" ")) is some(command) { return command }
   [first, ..] = words else fail Confusion.unknown_verb
   rest = words[1..]
@@ -46,21 +47,36 @@ pub fn parse(line: Str) -> Command {
   // There's nothing to give but pies.
   if first == "give" and not rest.has("pie") { fail Confusion.not_a_gift }
   if verb_named(first) is some(verb) {
-    return if rest.has("narrator") { :pester_narrator(verb) } else { :apply(verb, object(rest)) }
+    if rest.has("narrator") { return :pester_narrator(verb) }
+    actor = object(rest)
+    if verb is :carry | :put_down | :befriend | :dismiss | :distract {
+      // A wrong guess would make you do something that you didn't ask to.
+      if is_idiom(typed, first) { fail Confusion.unknown_verb }
+      target = rest.first_where(word => not (verb is :befriend and word == "pie"))
+      if target != actor.name { fail Confusion.no_actor }
+    }
+
+    return :apply(verb, actor)
   }
 
   if Actor.from_name(words.join(" ")) is some(actor) { return :apply(:examine, actor) }
   destination(words.join(" ")) else fail Confusion.unknown_verb
 }
 
-fn meaningful_words(line: Str) -> List<Text> {
+fn typed_words(line: Str) -> List<Text> {
   var words = List<Text>()
   for typed in line.lower_ascii().words() {
     word = typed.trim_chars(ascii_set(".,!?\"'"))
-    if not word.is_empty() and not fillers.has(word) { words.push(word) }
+    if not word.is_empty() { words.push(word) }
   }
 
   words
+}
+
+// Whether a filler changes what the verb means, as in "get off the ostrich" or "pick on the goose".
+fn is_idiom(typed: [Text], verb: Str) -> Bool {
+  at = typed.find_where(word => word == verb) else panic("the verb was typed")
+  typed[at..] is ["get", "off" | "down" | "away", ..] | [_, "on" | "in" | "for", ..]
 }
 
 fn whole_phrase(phrase: Str) -> Command? {

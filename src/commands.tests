@@ -35,6 +35,49 @@ expect parse("take") fails :no_actor
 expect parse("take the biscuit") fails :no_actor
 expect parse("take goose and sword") fails :several_actors
 
+expect parse("pick up that goose") == :apply(:carry, :goose)
+expect parse("take away the sword") == :apply(:carry, :sword)
+expect parse("put down the mop") == :apply(:put_down, :mop)
+expect parse("feed the goat a pie") == :apply(:befriend, :goat)
+expect parse("send the goose away") == :apply(:dismiss, :goose)
+
+test "you don't meddle with someone just because the line mentions them" {
+  expect parse(
+    each(
+      "take a look at the goose",
+      "get rid of the goose",
+      "get a pie from the cook",
+      "distract the dargon with the mop",
+    )
+  ) fails :no_actor
+}
+
+test "nor because it begins with the same word as a command" {
+  expect parse(
+    each(
+      "get off the ostrich",
+      "Please, get off the ostrich!",
+      "get down from the ostrich",
+      "get away from the goose",
+      "pick on the goose",
+      "put on the crown",
+      "drop in on the cook",
+      "send for the goat",
+    )
+  ) fails :unknown_verb
+}
+
+test "each verb in the help works on each actor" {
+  actor = each(Actor.all)
+  expect parse("carry {actor.name}") == :apply(:carry, actor)
+  expect parse("drop {actor.name}") == :apply(:put_down, actor)
+  expect parse("befriend {actor.name}") == :apply(:befriend, actor)
+  expect parse("dismiss {actor.name}") == :apply(:dismiss, actor)
+  expect parse("distract {actor.name}") == :apply(:distract, actor)
+  expect parse("look {actor.name}") == :apply(:examine, actor)
+  expect parse("talk {actor.name}") == :apply(:talk, actor)
+}
+
 test "any line is either understood or not" (line: Text) {
   _ = parse(line) catch _ {}
 }
