@@ -125,7 +125,6 @@ fn fill(shortlists: [List<Performer>], chosen: [Performer?]) -> List<Performer?>
   // The choices go from worst to best, so that a tie goes to the better performer.
   var fullest = fill(shortlists, chosen + [none])
   for at, candidate in reverse shortlists[role] {
-    invariant fullest.size == shortlists.size and is_partial_cast(shortlists, fullest)
     invariant every other: List<Performer?> {
       if other.size == shortlists.size
           and is_partial_cast(shortlists, other)

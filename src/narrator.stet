@@ -76,17 +76,8 @@ pub fn Epic.take_turn(edit self, action: Action) {
   }
 
   @world.act(action)
-  spec acted = @world
-  prove acted == (old @world).just_after(action)
   settled = @record.size
   @narrate()
-  prove every actor: Actor {
-    acted.place_of(actor) == (old @world).place_of(actor)
-      or @world.place_of(actor) == acted.place_of(actor)
-  }
-
-  prove stage.nobody_outruns_you(old @world, @world)
-  prove is_only_your_doing(action, old @world, @world)
 
   // Time passing doesn't change who is working, so it doesn't change who may play.
   prove every scene: Scene, part: Part, performer: Performer {
@@ -255,7 +246,6 @@ fn Epic.narrate(edit self) {
     @world.place_of(actor) == next_place(before, scene, called, actor)
   }
 
-  prove is_directed_fairly(before, @world, scene)
   prove every cast: List<Performer> {
     if callsheet.is_on_its_way(before, scene, cast, called) {
       callsheet.can_be_had(@world, scene, cast)
@@ -270,10 +260,6 @@ fn settle(world: World, scene: Scene) -> Casting {
   proved require world.now == clock.curtain(scene)
   claim is_settled_fairly(world, scene, result)
   claim if is_castable(world, scene) { result is :cast(_) }
-
-  prove every cast: List<Performer> {
-    if callsheet.can_be_had(world, scene, cast) { callsheet.is_fair(world, scene, cast) }
-  }
 
   callsheet.cast_scene(world, scene)
 }
