@@ -29,24 +29,50 @@ dropped, or to marry the hedgehog to the turnip.
 
 ## What's proved
 
-These hold for every turn, whatever you do in it (src/narrator.stet):
+These hold for every turn, whatever you do in it (`take_turn`, in src/narrator.stet):
 
-- You only move, or offer to play the Hero, by your own action, and you're only cast if you offered.
-- Whoever you carry or befriend stays yours until you let them go, and the narrator never cuts a
-  distraction short. None of them moves, except by walking with you.
+- A turn holds your one action and no other. Your place, pies, holds, offer to play the Hero and
+  list of deeds change by just that. It's refused only if it isn't allowed, and then nothing changes.
+- You're only ever in a scene that you offered to be in.
+- Whoever you carry or befriend stays yours until you let them go, and a distraction runs its full
+  ninety minutes. None of them moves, except by walking with you.
 - Everyone in a scene is free, on its stage, and listed in src/plot.stet as able to play their
   role. Nobody has two roles in it.
-- Every creature and prop has one place, and travels at most one road in a turn.
-- In order of billing, each role goes to the best performer who leaves the rest possible to fill.
-  A scene is dropped only if no cast is possible when its curtain rises.
+- Everyone has one place, and travels at most one road in a turn.
+- If the next scene can be cast as things stand, its best cast walks toward the stage. If it's short,
+  only those who could play in it do. Those who have resigned walk to lunch, and the narrator moves
+  nobody else.
+- The narrator never loses a scene. If a cast could reach the stage in time once you have acted,
+  counting those whose distractions will wear off, then one still can after the turn. So if you
+  stand by, that scene is played.
+- At the curtain, in order of billing, each role goes to the best performer there who leaves the
+  rest possible to fill. A scene is dropped only if they can't all be filled, and the reason that's
+  recorded is true.
+- Exactly those who played their own part beside an understudy resign, apart from the ostrich, and
+  they never come back.
 - Each scene is played or dropped on its hour, and its record never changes afterward.
 
-The credits that are worked out for each performer are exactly the parts and scenes in that record
-(src/credits.stet).
+A command only takes actions of the kind that it asks for, and only meddles with the actor that it
+names. One that isn't understood changes nothing (src/game.stet).
+
+The credits that are worked out for each performer are exactly the parts and scenes in the record,
+once each (src/credits.stet).
+
+The proofs begin once a line has been parsed, and stop before anything is put into words. They take
+the map, the times of the curtains and the tables in src/plot.stet and src/troupe.stet as given, and
+the limit on your arms uses the game's own list of what you carry. They don't show that the program
+never panics. That no turn is taken after the day ends is checked at run time.
 
 ## What's only tested
 
-- That your typing becomes the right actions.
-- That a cast which you leave alone walks to the stage in time, and who resigns.
-- All the printed words. Random days check that every scene, drop and recast is reported, that each
-  scene's verse names its cast and nobody else, and that the printed credits match the record.
+- That your typing becomes the right command.
+- How many turns a command takes, and which way it walks. Random days are compared with a model.
+- That if you stand by, the cast that plays is the best that could have been had, counting those who
+  come free. That it's the best of those on the stage is proved.
+- That the stand-bys for a short scene are also enough if you later let someone go, or turn up
+  yourself. This is tested on generated shortlists, and not on whole days.
+- Who is said to have done what. Each scene's story and verse are checked against a hand-written
+  list of deeds, for every cast that's able to play it.
+- The other printed words. Random days check that every scene, drop, recast and resignation is
+  reported, and that the billing, the toast and the credits, including whom you befriended,
+  distracted and carried, match what happened.
