@@ -140,3 +140,18 @@ test "you hear of each resignation, and of no other" (seed: u32) {
     }
   })
 }
+
+test "you hear whenever a scene falls short, and whenever it's back on" (seed: u32) {
+  _ = plays.sabotage_at_random(seed, (before, _, after) => {
+    scene = before.next_scene() else panic("a turn was taken")
+    was_short = callsheet.cast_scene(before.world, scene) is :short(_)
+    now = after.record.get(Int(scene)) else callsheet.cast_scene(after.world, scene)
+    news = news_between(before, after)
+    is_lost = not was_short and now is :short(_) and after.next_scene() == scene
+    expect news.contains("Scene {scene.numeral} will be dropped") == is_lost
+
+    rescue = news.cut_text("Scene {scene.numeral} is back on").1
+    expect (rescue is not none) == (was_short and now is :cast(_))
+    if rescue is some(text) { expect now == :cast(wording.billed(text.cut('.').0, scene)) }
+  })
+}
