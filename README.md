@@ -32,16 +32,17 @@ dropped, or to marry the hedgehog to the turnip.
 These hold for every turn, whatever you do in it (`take_turn`, in src/narrator.stet):
 
 - A turn holds your one action and no other. Your place, pies, holds, offer to play the Hero and
-  list of deeds change by just that. It's refused only if it isn't allowed, and then nothing changes.
+  list of deeds change by just that. It's refused only if it isn't allowed, and then nothing
+  changes.
 - You're only ever in a scene that you offered to be in.
 - Whoever you carry or befriend stays yours until you let them go, and a distraction runs its full
   ninety minutes. None of them moves, except by walking with you.
 - Everyone in a scene is free, on its stage, and listed in src/plot.stet as able to play their
   role. Nobody has two roles in it.
 - Everyone has one place, and travels at most one road in a turn.
-- If the next scene can be cast as things stand, its best cast walks toward the stage. If it's short,
-  only those who could play in it do. Those who have resigned walk to lunch, and the narrator moves
-  nobody else.
+- If the next scene can be cast as things stand, its best cast walks toward the stage. If it's
+  short, only those who could play in it do. Those who have resigned walk to lunch, unless you've
+  held them since. The narrator moves nobody else.
 - The narrator never loses a scene. If a cast could reach the stage in time once you have acted,
   counting those whose distractions will wear off, then one still can after the turn. So if you
   stand by, that scene is played.
