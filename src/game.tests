@@ -36,6 +36,22 @@ test "looking, confusion and refusals take no time" {
   expect play([line]).0.epic == Epic()
 }
 
+test "a line that asks for something else isn't taken for a command that looks like it" {
+  (setup, line) = each(
+    ("go market", "get into the wheelbarrow"),
+    ("look", "get the squire a pie"),
+    ("carry squire", "put the squire on my head"),
+    ("carry squire", "drop the squire at the inn"),
+    ("go inn", "feed the baguette to the ducks"),
+    ("befriend squire", "send the squire a pie"),
+    ("look", "act up"),
+    ("look", "to the exit"),
+    ("look", "go away, goose"),
+    ("look", "back off the bridge"),
+  )
+  expect play([setup, line]).0.epic == play([setup]).0.epic
+}
+
 test "a long walk takes a turn for each road" {
   (game, answer) = play(["go tower"])
   expect clock.show(game.epic.world.now) == "12:00"
