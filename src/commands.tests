@@ -81,3 +81,63 @@ test "each verb in the help works on each actor" {
 test "any line is either understood or not" (line: Text) {
   _ = parse(line) catch _ {}
 }
+
+// Returns every line that has one of these verbs, and then up to three of these words.
+fn short_lines(verbs: [Str], words: [Str]) -> List<Text> {
+  var lines = verbs.map(verb => "{verb}"), longest = copy lines
+  for _ in 0..3 {
+    longest = longest.flat_map(line => words.map(word => "{line} {word}"))
+    lines.extend(longest)
+  }
+
+  lines
+}
+
+const small_words: [Str] = [
+  "to", "at", "for", "until", "on", "in", "into", "up", "off", "down", "away", "around", "back",
+  "from", "not", "me",
+]
+
+fn lines_meaning(command: Command, lines: [Text]) -> List<Text> {
+  lines.filter(line => (parse(line) == command) catch _ { false }).sorted()
+}
+
+test "of all short lines, only those that plainly ask for it meddle with someone" {
+  lines = short_lines(
+    [
+      "carry", "take", "get", "grab", "pick", "steal", "kidnap", "drop", "put", "befriend", "feed",
+      "give", "dismiss", "release", "send", "distract", "heckle",
+    ],
+    small_words + ["goose", "pie"],
+  )
+  expect lines_meaning(:apply(:carry, :goose), lines) == [
+    "carry away goose", "carry goose", "carry goose away", "carry goose off", "carry off goose",
+    "get goose", "grab goose", "kidnap goose", "pick goose", "pick goose up", "pick up goose",
+    "steal goose", "take away goose", "take goose", "take goose away", "take up goose",
+  ]
+  expect lines_meaning(:apply(:put_down, :goose), lines)
+    == ["drop goose", "drop goose off", "drop off goose", "put down goose", "put goose down"]
+  expect lines_meaning(:apply(:befriend, :goose), lines) == [
+    "befriend goose", "feed goose", "feed goose pie", "feed pie to goose", "give goose pie",
+    "give pie goose", "give pie to goose",
+  ]
+  expect lines_meaning(:apply(:dismiss, :goose), lines)
+    == ["dismiss goose", "release goose", "send away goose", "send goose away", "send goose off"]
+  expect lines_meaning(:apply(:distract, :goose), lines) == ["distract goose", "heckle goose"]
+}
+
+test "of all short lines, only those that plainly ask for it put you on stage or end the day" {
+  verbs: [Str] = ["perform", "act", "volunteer", "play", "be", "quit", "exit", "q", "ballad"]
+  lines = short_lines(verbs + small_words, small_words + ["hero", "act", "exit"])
+  expect lines_meaning(:perform, lines) == ["act", "be hero", "perform", "play hero", "volunteer"]
+  expect lines_meaning(:quit, lines) == ["ballad", "exit", "q", "quit"]
+}
+
+test "no short line walks you to somewhere that it asks to be away from" {
+  lines = short_lines(["go", "walk", "run", "back", "off"], small_words + ["bridge", "goose"])
+  for line in lines_meaning(:go(:bridge), lines) + lines_meaning(:seek(:goose), lines) {
+    expect not ["off bridge", "away bridge", "off goose", "away goose", "from", "not"].any(
+      leaving => line.contains(leaving)
+    )
+  }
+}
