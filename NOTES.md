@@ -23,8 +23,9 @@
   act first in a turn, and then the narrator recasts and the cast walks one road.
 - A road, or one piece of meddling, takes a turn, and lunch takes three. Looking, talking, and
   anything that's refused or not understood take none.
-- Meddling is never guessed at. The name has to follow the verb, so "take a look at the goose" and
-  "get off the ostrich" aren't understood, and pick nobody up.
+- Meddling is never guessed at. It takes a set phrase, such as "pick the goose up" or "give the
+  troll a pie", so "get into the wheelbarrow" and "drop the squire at the inn" do nothing. Nor does
+  "act up" perform, or "run off the bridge" walk you there.
 - You start with one pie, and lunch makes it three. A friend costs a pie and refuses all roles. A
   creature who's your friend follows you, even while distracted, and a prop stays where it is.
 - A distraction lasts ninety minutes from the last time that you caused it.

@@ -23,21 +23,31 @@ pub type Command =
   | apply(Verb, Actor)
   | pester_narrator(Verb)
 
-pub type Confusion = unknown_verb | no_destination | no_actor | several_actors | not_a_gift
+pub type Confusion =
+  | unknown_verb
+  | no_destination
+  | no_actor
+  | several_actors
+  | not_a_gift
+  | not_plain
 
-const fillers: [Str] = [
-  "the", "a", "an", "my", "some", "to", "at", "for", "until", "on", "in", "into", "up", "off",
-  "down", "away", "around", "back", "please", "this", "that",
+// These words never change what a line means.
+const fillers: [Str] = ["the", "a", "an", "my", "some", "please", "this", "that"]
+
+// These can, as in "get off the ostrich", so they're only passed over where that does no harm.
+const particles: [Str] = [
+  "to", "at", "for", "until", "on", "in", "into", "up", "off", "down", "away", "around", "back",
 ]
 
 pub fn parse(line: Str) -> Command {
   typed = typed_words(line)
-  words = typed.filter(word => not fillers.has(word))
+  if exact_phrase(typed.join(" ")) is some(command) { return command }
+  words = typed.filter(word => not particles.has(word))
   if whole_phrase(words.join(" ")) is some(command) { return command }
   [first, ..] = words else fail Confusion.unknown_verb
   rest = words[1..]
   if first is "go" | "walk" | "run" | "visit" | "wander" | "find" {
-    return destination(rest.join(" ")) else fail Confusion.no_destination
+    return destination(rest.join(" "), typed) else fail Confusion.no_destination
   }
 
   if first == "get" and line.lower_ascii().words().has("on") {
@@ -51,32 +61,57 @@ pub fn parse(line: Str) -> Command {
     actor = object(rest)
     if verb is :carry | :put_down | :befriend | :dismiss | :distract {
       // A wrong guess would make you do something that you didn't ask to.
-      if is_idiom(typed, first) { fail Confusion.unknown_verb }
-      target = rest.first_where(word => not (verb is :befriend and word == "pie"))
-      if target != actor.name { fail Confusion.no_actor }
+      if not set_phrases(verb).has(shape(typed, actor)) { fail Confusion.not_plain }
     }
 
     return :apply(verb, actor)
   }
 
   if Actor.from_name(words.join(" ")) is some(actor) { return :apply(:examine, actor) }
-  destination(words.join(" ")) else fail Confusion.unknown_verb
+  destination(words.join(" "), typed) else fail Confusion.unknown_verb
 }
 
+// Returns the words that matter, in lower case and without their punctuation.
 fn typed_words(line: Str) -> List<Text> {
   var words = List<Text>()
   for typed in line.lower_ascii().words() {
     word = typed.trim_chars(ascii_set(".,!?\"'"))
-    if not word.is_empty() { words.push(word) }
+    if not (word.is_empty() or fillers.has(word)) { words.push(word) }
   }
 
   words
 }
 
-// Whether a filler changes what the verb means, as in "get off the ostrich" or "pick on the goose".
-fn is_idiom(typed: [Text], verb: Str) -> Bool {
-  at = typed.find_where(word => word == verb) else panic("the verb was typed")
-  typed[at..] is ["get", "off" | "down" | "away", ..] | [_, "on" | "in" | "for", ..]
+// Returns the line as far as any "with", with X for the actor's name. No typed word has a capital.
+fn shape(typed: [Text], actor: Actor) -> Text {
+  end = if typed.find("with") is some(at) { at + 1 } else { typed.size }
+  typed[..end].map(word => if word == actor.name { "X" } else { word[..] }).join(" ")
+}
+
+// The ways to ask for each kind of meddling.
+table set_phrases(verb: Verb) -> [Str] {
+  :carry    => [
+    "carry X", "carry off X", "carry X off", "carry away X", "carry X away", "take X", "take up X",
+    "take away X", "take X away", "pick X", "pick up X", "pick X up", "get X", "grab X", "steal X",
+    "kidnap X",
+  ]
+  :put_down => ["drop X", "drop off X", "drop X off", "put down X", "put X down"]
+  :befriend => [
+    "befriend X", "befriend X with", "feed X", "feed X pie", "feed pie to X", "give X pie",
+    "give pie X", "give pie to X",
+  ]
+  :dismiss  => ["dismiss X", "release X", "send away X", "send X away", "send X off"]
+  :distract => ["distract X", "distract X with", "heckle X", "heckle X with"]
+  else      => []
+}
+
+// A particle would make these mean something else, as in "act up".
+fn exact_phrase(phrase: Str) -> Command? {
+  match phrase {
+    "quit" | "q" | "exit" | "ballad" => :quit
+    "perform" | "act" | "volunteer" | "play hero" | "be hero" => :perform
+    else => none
+  }
 }
 
 fn whole_phrase(phrase: Str) -> Command? {
@@ -87,11 +122,9 @@ fn whole_phrase(phrase: Str) -> Command? {
     "who" | "cast" | "troupe" => :troupe
     "inventory" | "inv" | "i" | "friends" | "look me" | "x me" => :inventory
     "help" | "h" => :help
-    "quit" | "q" | "exit" | "ballad" => :quit
     "wait" | "z" => :wait
     "nap" | "take nap" | "sleep" | "watch" | "watch scene" | "wait scene" | "wait curtain" => :nap
     "lunch" | "eat" | "go lunch" | "eat lunch" | "have lunch" | "get lunch" | "get pies" => :lunch
-    "perform" | "act" | "volunteer" | "play hero" | "be hero" => :perform
     else => none
   }
 }
@@ -111,7 +144,16 @@ fn verb_named(word: Str) -> Verb? {
   }
 }
 
-fn destination(phrase: Str) -> Command? {
+fn destination(phrase: Str, typed: [Text]) -> Command? {
+  command = try whereabouts(phrase)
+
+  // "Run off north" goes north, but "run off the bridge" doesn't go to the bridge.
+  line = typed.join(" ")
+  is_leaving = line.contains("off {phrase}") or line.contains("away {phrase}")
+  if is_leaving and command is not :head(_) { none } else { command }
+}
+
+fn whereabouts(phrase: Str) -> Command? {
   if Place.from_name(phrase) is some(place) { return :go(place) }
   if Actor.from_name(phrase) is some(actor) { return :seek(actor) }
   match phrase {

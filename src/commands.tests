@@ -8,6 +8,8 @@ expect parse("play the Hero") == :perform
 expect parse("n") == :head(:north)
 expect parse("walk west") == :head(:west)
 expect parse("go to the inn") == :go(:inn)
+expect parse("run off to the inn") == :go(:inn)
+expect parse("wander off west") == :head(:west)
 expect parse("cave") == :go(:cave)
 expect parse("find the wizard") == :seek(:wizard)
 
@@ -39,6 +41,7 @@ expect parse("pick up that goose") == :apply(:carry, :goose)
 expect parse("take away the sword") == :apply(:carry, :sword)
 expect parse("put down the mop") == :apply(:put_down, :mop)
 expect parse("feed the goat a pie") == :apply(:befriend, :goat)
+expect parse("befriend the goat with a pie") == :apply(:befriend, :goat)
 expect parse("send the goose away") == :apply(:dismiss, :goose)
 
 test "you don't meddle with someone just because the line mentions them" {
@@ -49,7 +52,7 @@ test "you don't meddle with someone just because the line mentions them" {
       "get a pie from the cook",
       "distract the dargon with the mop",
     )
-  ) fails :no_actor
+  ) fails :not_plain
 }
 
 test "nor because it begins with the same word as a command" {
@@ -64,7 +67,7 @@ test "nor because it begins with the same word as a command" {
       "drop in on the cook",
       "send for the goat",
     )
-  ) fails :unknown_verb
+  ) fails :not_plain
 }
 
 test "each verb in the help works on each actor" {

@@ -61,6 +61,7 @@ pub table confused(confusion: Confusion) -> Str {
   :no_actor       => "To whom, or what? LOOK shows who's here, and WHO lists everyone."
   :several_actors => "One at a time, please."
   :not_a_gift     => "The only gift that anyone wants is a pie. You can DROP anything else."
+  :not_plain      => "The narrator daren't guess. Say CARRY, DROP, BEFRIEND, DISMISS or DISTRACT, and then just the name."
 }
 
 pub table narrator_says(verb: Verb) -> Str {
