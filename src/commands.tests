@@ -24,6 +24,7 @@ expect parse("eat the baguette") == :apply(:taste, :baguette)
 
 expect parse("ask the wizard about the dragon") == :apply(:talk, :wizard)
 expect parse("get back on") == :apply(:ride, :ostrich)
+expect parse("Get back on!") == :apply(:ride, :ostrich)
 expect parse("get on the goat") == :apply(:ride, :goat)
 expect parse("get the goat") == :apply(:carry, :goat)
 expect parse("talk to the narrator") == :pester_narrator(:talk)
