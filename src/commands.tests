@@ -145,3 +145,16 @@ test "no short line walks you to somewhere that it asks to be away from" {
     )
   }
 }
+
+fn meaning(line: Str) -> Text {
+  "{parse(line)}" catch confusion { "{confusion}" }
+}
+
+test "capitals, punctuation and saying please never change what a line means" {
+  verb = each("get", "put", "give", "go", "look", "act", "wait", "ask")
+  for line in short_lines([verb], small_words + ["goose", "pie", "inn"]) {
+    for dressed in ["{line.upper_ascii()}!", "\"Please, {line.replace(" ", ", ")}.\""] {
+      expect meaning(dressed) == meaning(line)
+    }
+  }
+}
