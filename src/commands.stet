@@ -50,7 +50,7 @@ pub fn parse(line: Str) -> Command {
     return destination(rest.join(" "), typed) else fail Confusion.no_destination
   }
 
-  if first == "get" and line.lower_ascii().words().has("on") {
+  if first == "get" and typed.has("on") {
     return :apply(:ride, if rest.is_empty() { :ostrich } else { object(rest) })
   }
 
