@@ -23,6 +23,7 @@ expect parse("turnip") == :apply(:examine, :turnip)
 expect parse("eat the baguette") == :apply(:taste, :baguette)
 
 expect parse("ask the wizard about the dragon") == :apply(:talk, :wizard)
+expect parse("ask the wizard about the narrator") == :apply(:talk, :wizard)
 expect parse("get back on") == :apply(:ride, :ostrich)
 expect parse("Get back on!") == :apply(:ride, :ostrich)
 expect parse("get on the goat") == :apply(:ride, :goat)
