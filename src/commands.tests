@@ -159,3 +159,13 @@ test "capitals, punctuation and saying please never change what a line means" {
     }
   }
 }
+
+test "what you do it with, or ask about, never changes whom it's done to" {
+  (verb, link) = each(("ask", "about"), ("talk with", "about"), ("distract", "with"))
+  names = Actor.all.map(actor => "{actor.name}") + ["narrator"]
+  for name in names {
+    for other in names + ["weather"] {
+      expect parse("{verb} the {name} {link} the {other}") == parse("{verb} the {name}")
+    }
+  }
+}
