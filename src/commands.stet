@@ -57,7 +57,7 @@ pub fn parse(line: Str) -> Command {
   // There's nothing to give but pies.
   if first == "give" and not rest.has("pie") { fail Confusion.not_a_gift }
   if verb_named(first) is some(verb) {
-    if rest.has("narrator") { return :pester_narrator(verb) }
+    if addressed(rest).has("narrator") { return :pester_narrator(verb) }
     actor = object(rest)
     if verb is :carry | :put_down | :befriend | :dismiss | :distract {
       // A wrong guess would make you do something that you didn't ask to.
@@ -168,14 +168,20 @@ fn whereabouts(phrase: Str) -> Command? {
   }
 }
 
-// In "distract the dragon with the mop", the object is the dragon.
-fn object(words: [Text]) -> Actor {
-  var named = List<Actor>()
-  for word in words {
-    if word is "with" | "about" and not named.is_empty() { break }
-    if Actor.from_name(word) is some(actor) { named.push_unique(actor) }
+// Returns the words that say whom it's done to, as "dragon" does in "distract dragon with mop".
+fn addressed(words: [Text]) -> [Text] {
+  var is_anyone_named = false
+  for at, word in words {
+    if word is "with" | "about" and is_anyone_named { return words[..at] }
+    if word == "narrator" or Actor.from_name(word) is not none { is_anyone_named = true }
   }
 
+  words
+}
+
+fn object(words: [Text]) -> Actor {
+  names = addressed(words)
+  named = Actor.all.filter(actor => names.has(actor.name))
   if named.size > 1 { fail Confusion.several_actors }
   named.first() else fail Confusion.no_actor
 }
