@@ -99,8 +99,7 @@ spec fn is_only_your_doing(action: Action, before: World, after: World) -> Bool 
   (after.player.place == before.player.place or action == :walk(after.player.place))
     and (after.player.volunteered_for == before.player.volunteered_for or action is :volunteer(_))
     and every actor: Actor {
-      is_still_held(action, actor, before, after)
-        and is_where_you_left_them(action, actor, before, after)
+      is_still_held(action, actor, before, after) and is_where_you_left_them(actor, before, after)
     }
 }
 
@@ -112,12 +111,14 @@ spec fn is_still_held(action: Action, actor: Actor, before: World, after: World)
     and (now.distracted_until == was.distracted_until or action == :distract(actor))
 }
 
-// Whoever you hold stays where they are, unless they're walking with you.
-spec fn is_where_you_left_them(action: Action, actor: Actor, before: World, after: World) -> Bool {
+// Whoever you carry is where you are, and so is a friend with legs. Anyone else whom you hold stays
+// where they are.
+spec fn is_where_you_left_them(actor: Actor, before: World, after: World) -> Bool {
   hold = after.hold_on(actor)
-  if hold.is_carried or hold.is_friend or after.now <= hold.distracted_until {
+  if hold.is_carried or (hold.is_friend and actor.kind is :creature) {
+    after.place_of(actor) == after.player.place
+  } else if hold.is_friend or after.now <= hold.distracted_until {
     after.place_of(actor) == before.place_of(actor)
-      or ((hold.is_carried or hold.is_friend) and action == :walk(after.place_of(actor)))
   } else {
     true
   }
