@@ -111,6 +111,11 @@ pub fn comes_along(actor: Actor, hold: Hold) -> Bool {
   hold.is_carried or (hold.is_friend and actor.kind is :creature)
 }
 
+// How much of your arms is taken up. It doesn't rely on `carried`, which the code uses.
+spec fn load(world: World) -> Int {
+  Actor.all.filter(actor => world.hold_on(actor).is_carried).sum(actor => actor.bulk)
+}
+
 // What you may do, written apart from the code that refuses the rest.
 spec fn is_allowed(action: Action, world: World) -> Bool {
   you = world.player
@@ -119,7 +124,7 @@ spec fn is_allowed(action: Action, world: World) -> Bool {
     :walk(place) => distance(you.place, place) == 1
     :carry(actor) => world.place_of(actor) == you.place
       and not world.hold_on(actor).is_carried
-      and world.carried().sum(other => other.bulk) + actor.bulk <= 4
+      and load(world) + actor.bulk <= 4
     :put_down(actor) => world.hold_on(actor).is_carried
     :befriend(actor) =>
       world.place_of(actor) == you.place and not world.hold_on(actor).is_friend and you.pies > 0
