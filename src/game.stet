@@ -53,10 +53,10 @@ spec fn did_only_as_told(command: Command, before: Epic, after: Epic) -> Bool {
   earlier = before.world.player.deeds
   deeds = after.world.player.deeds
   earlier.is_prefix_of(deeds)
-    and every at in earlier.size..deeds.size { asks_for(command, deeds[at]) }
+    and every at in earlier.size..deeds.size { asks_for(command, before, deeds[at]) }
 }
 
-spec fn asks_for(command: Command, deed: Action) -> Bool {
+spec fn asks_for(command: Command, before: Epic, deed: Action) -> Bool {
   match deed {
     :wait => command is :wait | :nap | :lunch | :perform | :quit
     :walk(_) => command is :go(_) | :head(_) | :seek(_) | :lunch
@@ -66,7 +66,7 @@ spec fn asks_for(command: Command, deed: Action) -> Bool {
     :dismiss(actor) => command == :apply(:dismiss, actor)
     :distract(actor) => command == :apply(:distract, actor)
     :eat => command is :lunch
-    :volunteer(_) => command is :perform
+    :volunteer(scene) => command is :perform and before.next_scene() == scene
   }
 }
 
