@@ -32,7 +32,7 @@ pub fn Game.opening(self) -> Page {
 }
 
 pub fn Game.respond(edit self, line: Str) -> Page {
-  require not @is_over()
+  proved require not @is_over()
   claim if commands.parse(line) returns command {
     did_only_as_told(command, old @epic, @epic)
   } else {

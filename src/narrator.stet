@@ -41,7 +41,7 @@ pub fn Epic.call_sheet(self) -> List<Role> {
 
 // Takes your action, and then lets the narrator make the best of it.
 pub fn Epic.take_turn(edit self, action: Action) {
-  require @world.now < clock.closing
+  proved require @world.now < clock.closing
   claim fails == ((old @world).refusal(action) is not none)
   claim if fails { self == old self }
   claim if succeeds {
@@ -219,7 +219,7 @@ fn offended(scene: Scene, outcome: Casting) -> List<Actor> {
 }
 
 fn Epic.narrate(edit self) {
-  require @world.now < clock.closing
+  proved require @world.now < clock.closing
   claim stage.leaves_you_alone(old @world, @world)
   claim @world.now == old @world.now + 1 and stage.nobody_outruns_you(old @world, @world)
   claim every actor: Actor {

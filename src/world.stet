@@ -263,7 +263,7 @@ pub spec fn career_next_turn(world: World, actor: Actor) -> Career {
 
 // Lets a turn pass, in which each free actor travels one road toward their goal.
 pub fn World.pass_turn(edit self, goal_of: fn(Actor) -> Place) {
-  require @now < clock.closing
+  proved require @now < clock.closing
   claim @now == old @now + 1 and nobody_outruns_you(old self, self)
   claim every actor: Actor { @career_of(actor) == career_next_turn(old self, actor) }
   claim every actor: Actor {
