@@ -1,3 +1,4 @@
+import random
 import ./plays
 
 test "the quest goes on without you" {
@@ -109,11 +110,10 @@ fn to_be_had(world: World, scene: Scene, part: Part) -> List<Performer> {
   performers
 }
 
-// Lists every cast that can be had, in order of merit, and returns the first.
-fn best_to_be_had(world: World, scene: Scene) -> List<Performer>? {
+// Lists every cast that the shortlists allow, in order of merit, and returns the first.
+fn first_cast(shortlists: [List<Performer>]) -> List<Performer>? {
   var casts: List<List<Performer>> = [[]]
-  for part in scene.parts {
-    able = to_be_had(world, scene, part)
+  for able in shortlists {
     casts =
       casts.flat_map(cast => able.filter(next => not cast.has(next)).map(next => cast + [next]))
   }
@@ -121,15 +121,20 @@ fn best_to_be_had(world: World, scene: Scene) -> List<Performer>? {
   casts.first()
 }
 
+fn expect_outcome(outcome: Casting, best: List<Performer>?) {
+  match best {
+    some(cast) => expect outcome == :cast(cast)
+    none => expect outcome is :short(_)
+  }
+}
+
 // Stands by until the next curtain, and expects the scene to be played as the model says.
 fn expect_best_cast_plays(epic: Epic) {
   scene = epic.next_scene() else return
   var later = copy epic
   while later.next_scene() == scene { later.take_turn(:wait) }
-  match best_to_be_had(epic.world, scene) {
-    some(cast) => expect later.record[Int(scene)] == :cast(cast)
-    none => expect later.record[Int(scene)] is :short(_)
-  }
+  shortlists = scene.parts.map(part => to_be_had(epic.world, scene, part))
+  expect_outcome(later.record[Int(scene)], first_cast(shortlists))
 }
 
 test "if you stand by, the best cast to be had plays, even in a scene that's short now" (
@@ -159,4 +164,41 @@ test "a scene that's short isn't lost because one stand-by was called for two pa
   expect epic.casting_of(:gift) == :short(:nobody_for(:hero))
   while epic.next_scene() == :gift { epic.take_turn(:wait) }
   expect epic.record.last() == :cast([:actor(:cook), :actor(:bucket), :actor(:mop)])
+}
+
+// What you can do without taking anyone from the narrator, apart from waiting.
+fn kindnesses(world: World, scene: Scene) -> List<Action> {
+  actions = [Action.volunteer(scene), :walk(world.player.place.toward(scene.stage))]
+    + Actor.all.flat_map(actor => [Action.put_down(actor), :dismiss(actor)])
+  actions.filter(action => world.refusal(action) is none)
+}
+
+// Lets people go and turns up, at random, until the next curtain. Expects the best cast to play of
+// all those who could have set out in time, at any point on the way.
+fn expect_best_cast_after_relenting(epic: Epic, edit rng: random.Rng) {
+  scene = epic.next_scene() else return
+  var later = copy epic, in_time = List<Performer>()
+  while later.next_scene() == scene {
+    action = rng.choice(kindnesses(later.world, scene) + [Action.wait]) else panic("you can wait")
+    var world = copy later.world
+    world.act(action)
+    for part in scene.parts { in_time.extend(to_be_had(world, scene, part)) }
+    later.take_turn(action)
+  }
+
+  shortlists = scene.parts.map(part => {
+    ranked = [Performer.you] + plot.talent_for(part).map(actor => Performer.actor(actor))
+    ranked.filter(performer => plot.is_able(performer, part) and in_time.has(performer))
+  })
+
+  expect_outcome(later.record[Int(scene)], first_cast(shortlists))
+}
+
+test "if you let someone go or turn up late, the best cast that could have been had plays" (
+  seed: u32,
+) {
+  var rng = random.new(seed)
+  _ = plays.sabotage_at_random(seed, (_, _, epic) => {
+    expect_best_cast_after_relenting(epic, edit rng)
+  })
 }
