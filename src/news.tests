@@ -155,3 +155,40 @@ test "you hear whenever a scene falls short, and whenever it's back on" (seed: u
     if rescue is some(text) { expect now == :cast(wording.billed(text.cut('.').0, scene)) }
   })
 }
+
+// Returns the actors who are named in the sentences that begin and end like this.
+fn named_in(news: Str, start: Str, end: Str) -> List<Actor> {
+  sentences = news.split_text(". ")
+    .map(sentence => sentence.trim_suffix("."))
+    .filter(sentence => sentence.starts_with(start) and sentence.ends_with(end))
+  Actor.all.filter(
+    actor => sentences.any(sentence => sentence.lower_ascii().contains(actor.title()))
+  )
+}
+
+test "if you stay put, you see just who comes and goes, and what they leave for" (seed: u32) {
+  _ = plays.sabotage_at_random(seed, (before, action, after) => {
+    if action is :walk(_) { return }
+    scene = before.next_scene() else panic("a turn was taken")
+    here = after.world.player.place
+    moved = Actor.all.filter(actor => before.world.place_of(actor) != after.world.place_of(actor))
+    left = moved.filter(actor => before.world.place_of(actor) == here)
+    news = news_between(before, after)
+    expect named_in(news, "Enter ", "")
+      == moved.filter(actor => after.world.place_of(actor) == here)
+    expect named_in(news, "Ex", "") == left
+    expect named_in(news, "Ex", ", for lunch")
+      == left.filter(actor => before.world.career_of(actor) is :lunching)
+    expect named_in(news, "Ex", ", for the {scene.stage.name}")
+      == left.filter(actor => before.world.career_of(actor) is :working)
+  })
+}
+
+test "you hear that a distraction is over ninety minutes after you last caused it" (seed: u32) {
+  var ends = Map<Actor, Int>()
+  _ = plays.sabotage_at_random(seed, (before, action, after) => {
+    if action is :distract(actor) { ends[actor] = before.world.now + 9 }
+    expect named_in(news_between(before, after), "", "is no longer distracted")
+      == Actor.all.filter(actor => ends.get(actor) == after.world.now)
+  })
+}

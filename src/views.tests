@@ -77,3 +77,29 @@ test "everyone is listed where they are" (seed: u32) {
 }
 
 expect status(Epic(), :race) == "[11:30, at the racecourse. Scene I is here at 12:00.]"
+
+test "nobody is shown as cast, held or resigned unless they are" (seed: u32) {
+  _ = plays.sabotage_at_random(seed, (_, _, epic) => {
+    text = shown((edit page) => who(epic, edit page)).unwrapped()
+    for actor in Actor.all {
+      hold = epic.world.hold_on(actor)
+      facts = [
+        ("in your arms", hold.is_carried),
+        ("your friend", hold.is_friend),
+        ("distracted until ", epic.world.now < hold.distracted_until),
+        ("resigned", epic.world.career_of(actor) is not :working),
+      ]
+
+      // Only the first of these that's true is shown.
+      first_true = facts.find_where(((_, is_true)) => is_true)
+      for at, (label, _) in facts {
+        expect text.contains("{actor.title()} ({label}") == (first_true == at)
+      }
+
+      for part in Part.all {
+        expect text.contains("{actor.title()} (cast as {part.title})")
+          == epic.call_sheet().has(Role { part, performer: :actor(actor) })
+      }
+    }
+  })
+}
