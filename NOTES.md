@@ -5,6 +5,10 @@
   letting go makes them free again, and it's how you steer the casting.
 - May a thing play a creature, or a creature a thing? We say yes, if it's able: a turnip can wait
   to be rescued, and a goose can be brandished.
+- Should "ballad" and "exit" end the day at once, as "quit" does? They do, though HELP lists neither
+  and there's no way back. "ballad" could instead say that it's sung at the end.
+- Is a scene "openly dropped" if you have quit, and only the ballad and the credits say so? We say
+  yes. Quitting could instead print the rest of the day's news first.
 
 ## Rules that must always hold
 1. The narrator never makes me do anything. I move only when I say so, and I'm in a scene only if I

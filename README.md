@@ -36,7 +36,8 @@ These hold for every turn, whatever you do in it (`take_turn`, in src/narrator.s
   changes.
 - You're only ever in a scene that you offered to be in.
 - Whoever you carry or befriend stays yours until you let them go, and a distraction runs its full
-  ninety minutes. None of them moves, except by walking with you.
+  ninety minutes. Those you carry, and friends with legs, are always where you are. Anyone else whom
+  you hold doesn't move.
 - Everyone in a scene is free, on its stage, and listed in src/plot.stet as able to play their
   role. Nobody has two roles in it.
 - Everyone has one place, and travels at most one road in a turn.
@@ -49,31 +50,34 @@ These hold for every turn, whatever you do in it (`take_turn`, in src/narrator.s
 - At the curtain, in order of billing, each role goes to the best performer there who leaves the
   rest possible to fill. A scene is dropped only if they can't all be filled, and the reason that's
   recorded is true.
-- Exactly those who played their own part beside an understudy resign, apart from the ostrich, and
-  they never come back.
-- Each scene is played or dropped on its hour, and its record never changes afterward.
+- Exactly those who played their own part beside an understudy resign, apart from you and the
+  ostrich, and they never come back.
+- Each scene is played or dropped on its hour, and its record never changes afterward. No turn is
+  taken after the day ends.
 
-A command only takes actions of the kind that it asks for, and only meddles with the actor that it
-names. One that isn't understood changes nothing (src/game.stet).
+A command only takes actions of the kind that it asks for, only meddles with the actor that it
+names, and only offers you for the next scene. One that isn't understood changes nothing
+(src/game.stet).
 
 The credits that are worked out for each performer are exactly the parts and scenes in the record,
 once each (src/credits.stet).
 
 The proofs begin once a line has been parsed, and stop before anything is put into words. They take
-the map, the times of the curtains and the tables in src/plot.stet and src/troupe.stet as given, and
-the limit on your arms uses the game's own list of what you carry. They don't show that the program
-never panics. That no turn is taken after the day ends is checked at run time.
+the map, the times of the curtains and the tables in src/plot.stet and src/troupe.stet as given.
+They don't show that the program never panics.
 
 ## What's only tested
 
-- That your typing becomes the right command.
-- How many turns a command takes, and which way it walks. Random days are compared with a model.
+- That your typing becomes the right command. Short lines of a verb and its small words are all
+  checked against a list of those that may meddle, perform or quit.
+- That a command is carried out at all, how many turns it takes, and which way it walks. Random days
+  are compared with a model.
 - That if you stand by, the cast that plays is the best that could have been had, counting those who
   come free. That it's the best of those on the stage is proved.
 - That the stand-bys for a short scene are also enough if you later let someone go, or turn up
-  yourself. This is tested on generated shortlists, and not on whole days.
+  yourself. This is tested on generated shortlists and on random days.
 - Who is said to have done what. Each scene's story and verse are checked against a hand-written
   list of deeds, for every cast that's able to play it.
-- The other printed words. Random days check that every scene, drop, recast and resignation is
-  reported, and that the billing, the toast and the credits, including whom you befriended,
-  distracted and carried, match what happened.
+- The other printed words. Random days check that every scene, drop, recast, resignation, entrance
+  and exit is reported, and that the billing, the toast and the credits, including whom you
+  befriended, distracted and carried, match what happened.
