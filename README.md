@@ -78,6 +78,6 @@ They don't show that the program never panics.
   yourself. This is tested on generated shortlists and on random days.
 - Who is said to have done what. Each scene's story and verse are checked against a hand-written
   list of deeds, for every cast that's able to play it.
-- The other printed words. Random days check that every scene, drop, recast, resignation, entrance
-  and exit is reported, and that the billing, the toast and the credits, including whom you
-  befriended, distracted and carried, match what happened.
+- The other printed words. Random days check that every scene, drop, recast and resignation is
+  reported, as is each entrance and exit that you stay to see. They also check that the billing, the
+  toast and the credits, including whom you befriended, distracted and carried, match what happened.
