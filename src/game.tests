@@ -82,6 +82,32 @@ test "quitting plays out the day, and you keep hold of what you had" {
   )
 }
 
+// Returns the lines of the answer to the last of these lines.
+fn answer_to(lines: [Str]) -> List<Text> {
+  var game = play(lines[..lines.size - 1]).0
+  game.respond(lines[lines.size - 1]).lines
+}
+
+const ballad_reply = "The ballad is sung at the end of the day. PLOT shows the story so far."
+const exit_reply = "To leave here, GO somewhere. To end the day and hear the ballad, QUIT."
+
+test "asking for the ballad or the exit gets a hint, and changes nothing" {
+  (setup, status) = each(
+    ("look", "[11:30, at the racecourse. Scene I is here at 12:00.]"),
+    ("carry ostrich", "[11:40, at the racecourse. Scene I is here at 12:00.]"),
+    ("go cave", "[11:50, in the cave. Scene I is at the racecourse at 12:00.]"),
+  )
+  (line, reply) = each(
+    ("Ballad?", ballad_reply),
+    ("the ballad", ballad_reply),
+    ("exit", exit_reply),
+    ("EXIT!", exit_reply),
+    ("q", exit_reply),
+  )
+  expect play([setup, line]).0.epic == play([setup]).0.epic
+  expect answer_to([setup, line]) == [reply, "", status]
+}
+
 test "the actors have their own ways of being meddled with" {
   expect play(["talk to squire"]).1.contains("I know all your lines")
   expect play(["talk to dragon"]).1.contains("The dragon is in the cave, and you are not.")
