@@ -39,7 +39,11 @@ const particles: [Str] = [
   "to", "at", "for", "until", "on", "in", "into", "up", "off", "down", "away", "around", "back",
 ]
 
+pub spec fn says_quit(line: Str) -> Bool { typed_words(line).join(" ") == "quit" }
+
 pub fn parse(line: Str) -> Command {
+  claim (succeeds and result is :quit) == says_quit(line)
+
   typed = typed_words(line)
   if exact_phrase(typed.join(" ")) is some(command) { return command }
   words = typed.filter(word => not particles.has(word))

@@ -135,7 +135,7 @@ test "of all short lines, only those that plainly ask for it put you on stage or
   verbs: [Str] = ["perform", "act", "volunteer", "play", "be", "quit", "exit", "q", "ballad"]
   lines = short_lines(verbs + small_words, small_words + ["hero", "act", "exit"])
   expect lines_meaning(:perform, lines) == ["act", "be hero", "perform", "play hero", "volunteer"]
-  expect lines_meaning(:quit, lines) == ["ballad", "exit", "q", "quit"]
+  expect lines_meaning(:quit, lines) == ["quit"]
 }
 
 test "no short line walks you to somewhere that it asks to be away from" {

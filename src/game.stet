@@ -39,6 +39,13 @@ pub fn Game.respond(edit self, line: Str) -> Page {
     @epic == old @epic
   }
 
+  // Only QUIT skips the rest of the day. The longest other command is lunch from four roads away.
+  claim if commands.says_quit(line) {
+    @is_over()
+  } else {
+    @epic.world.now <= old @epic.world.now + 7
+  }
+
   var page = Page()
   @obey(commands.parse(line), edit page) catch Confusion(confusion) {
     page.say(replies.confused(confusion))
@@ -82,6 +89,7 @@ fn Game.sign_off(self, edit page: Page) {
 
 fn Game.obey(edit self, command: Command, edit page: Page) {
   claim did_only_as_told(command, old @epic, @epic)
+  claim if command is :quit { @is_over() } else { @epic.world.now <= old @epic.world.now + 7 }
 
   scene = @epic.next_scene() else panic("the game is over")
   here = @epic.world.player.place
@@ -147,6 +155,7 @@ fn Game.visit(edit self, goal: Place, edit page: Page) {
 
 fn Game.walk_to(edit self, goal: Place, edit page: Page) {
   claim did_only_as_told(:go(goal), old @epic, @epic)
+  claim @epic.world.now <= old @epic.world.now + 4
 
   page.say(replies.setting_off(@epic, goal))
   for place in @epic.world.player.place.route(goal) { @spend(:walk(place), 1, edit page) }
@@ -160,6 +169,8 @@ fn Game.spend(edit self, action: Action, turns: Int, edit page: Page) {
   claim every deed in @epic.world.player.deeds[earlier.size..] {
     deed == action or (turns > 1 and deed is :wait)
   }
+
+  claim @epic.world.now <= old @epic.world.now + max(turns, 0)
 
   for turn in 0..turns {
     if @is_over() { return }

@@ -108,6 +108,16 @@ test "asking for the ballad or the exit gets a hint, and changes nothing" {
   expect answer_to([setup, line]) == [reply, "", status]
 }
 
+test "no word but QUIT ends the day, however it's dressed" {
+  letters = "abcdefghijklmnopqrstuvwxyz".char_list().map(letter => "{letter}")
+  endings = "quit ballad exit bye end stop leave done credits sing finish".words()
+  for word in letters + endings.map(ending => "{ending}") {
+    for line in [copy word, "{word.upper_ascii()}?", "the {word}", "\"Please, {word}!\""] {
+      expect (line, play([line]).0.is_over()) == (line, word == "quit")
+    }
+  }
+}
+
 test "the actors have their own ways of being meddled with" {
   expect play(["talk to squire"]).1.contains("I know all your lines")
   expect play(["talk to dragon"]).1.contains("The dragon is in the cave, and you are not.")

@@ -53,6 +53,8 @@ pub fn Place.toward(self, goal: Place) -> Place {
 
 // Returns each place that's entered on the way to the goal.
 pub fn Place.route(self, goal: Place) -> List<Place> {
+  claim result.size == distance(self, goal)
+
   var route = List<Place>(), place = self
   while place != goal {
     place = place.toward(goal)
