@@ -5,8 +5,6 @@
   letting go makes them free again, and it's how you steer the casting.
 - May a thing play a creature, or a creature a thing? We say yes, if it's able: a turnip can wait
   to be rescued, and a goose can be brandished.
-- Should "ballad" and "exit" end the day at once, as "quit" does? They do, though HELP lists neither
-  and there's no way back. "ballad" could instead say that it's sung at the end.
 - Is a scene "openly dropped" if you have quit, and only the ballad and the credits say so? We say
   yes. Quitting could instead print the rest of the day's news first.
 
@@ -21,6 +19,7 @@
 6. The quest goes on regardless. Every scene is played or openly dropped, on time, and I hear of it
    wherever I am.
 7. The ballad credits everyone with what they played, and nobody with anything else.
+8. My day ends early only if I type QUIT, or my input ends.
 
 ## Other rules that a player would notice
 - The day runs from 11:30 to 8:00 in turns of ten minutes, with a scene on each hour from noon. You
@@ -43,5 +42,7 @@
 - After a scene with an understudy in it, those who played their own parts resign for good, except
   you and the ostrich. They go to the inn, but once you've held them they stay where you leave them.
 - Anyone else who has no role stays where they are.
+- BALLAD, EXIT and Q take no time and change nothing. BALLAD points you to PLOT, and the other two
+  to GO and QUIT.
 - Quitting, or the end of the input, plays out the day with you standing still and keeping hold of
   everything. The ballad follows at once, with no news in between. Nothing is saved.

@@ -59,12 +59,16 @@ A command only takes actions of the kind that it asks for, only meddles with the
 names, and only offers you for the next scene. One that isn't understood changes nothing
 (src/game.stet).
 
+A line whose one word is QUIT finishes the day, and no other line takes more than seventy minutes.
+Splitting a line into words, which ignores capitals, punctuation and words such as "please", is only
+tested.
+
 The credits that are worked out for each performer are exactly the parts and scenes in the record,
 once each (src/credits.stet).
 
-The proofs begin once a line has been parsed, and stop before anything is put into words. They take
-the map, the times of the curtains and the tables in src/plot.stet and src/troupe.stet as given.
-They don't show that the program never panics.
+Apart from QUIT, the proofs begin once a line has been parsed. They stop before anything is put into
+words, and take the map, the times of the curtains and the tables in src/plot.stet and
+src/troupe.stet as given. They don't show that the program never panics.
 
 ## What's only tested
 

@@ -30,6 +30,8 @@ pub type Confusion =
   | several_actors
   | not_a_gift
   | not_plain
+  | no_ballad_yet
+  | leave_or_quit
 
 // These words never change what a line means.
 const fillers: [Str] = ["the", "a", "an", "my", "some", "please", "this", "that"]
@@ -112,7 +114,9 @@ table set_phrases(verb: Verb) -> [Str] {
 // A particle would make these mean something else, as in "act up".
 fn exact_phrase(phrase: Str) -> Command? {
   match phrase {
-    "quit" | "q" | "exit" | "ballad" => :quit
+    "quit" => :quit
+    "ballad" => fail Confusion.no_ballad_yet
+    "exit" | "q" => fail Confusion.leave_or_quit
     "perform" | "act" | "volunteer" | "play hero" | "be hero" => :perform
     else => none
   }

@@ -136,6 +136,8 @@ test "of all short lines, only those that plainly ask for it put you on stage or
   lines = short_lines(verbs + small_words, small_words + ["hero", "act", "exit"])
   expect lines_meaning(:perform, lines) == ["act", "be hero", "perform", "play hero", "volunteer"]
   expect lines_meaning(:quit, lines) == ["quit"]
+  expect lines.filter(line => meaning(line) == "no_ballad_yet") == ["ballad"]
+  expect lines.filter(line => meaning(line) == "leave_or_quit") == ["exit", "q"]
 }
 
 test "no short line walks you to somewhere that it asks to be away from" {

@@ -62,6 +62,8 @@ pub table confused(confusion: Confusion) -> Str {
   :several_actors => "One at a time, please."
   :not_a_gift     => "The only gift that anyone wants is a pie. You can DROP anything else."
   :not_plain      => "The narrator daren't guess. Say CARRY, DROP, BEFRIEND, DISMISS or DISTRACT, and then just the name."
+  :no_ballad_yet  => "The ballad is sung at the end of the day. PLOT shows the story so far."
+  :leave_or_quit  => "To leave here, GO somewhere. To end the day and hear the ballad, QUIT."
 }
 
 pub table narrator_says(verb: Verb) -> Str {
