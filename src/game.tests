@@ -137,6 +137,66 @@ test "each lunch is different, and those who've resigned join you" {
   expect answer.contains("You share the table with the wizard, the naiad and the sword.")
 }
 
+const no_hero = "The Hero has to stride about, and nobody who can is free and near enough."
+const cast_is_lost = "The narrator turns the cast list over, and the back is blank. {no_hero}"
+const will_be_dropped = "As things stand, Scene III will be dropped."
+const will_be_saved = "A distraction will wear off in time to save Scene III."
+
+// Returns the paragraphs of the answer to the last of these lines, each on one line.
+fn paragraphs(lines: [Str]) -> List<Text> {
+  answer_to(lines).join("\n").split_text("\n\n").map(text => text.words().list().join(" "))
+}
+
+test "a scene that a distraction's end will save isn't announced as about to be dropped" {
+  lines: List<Str> = [
+    "befriend ostrich", "distract squire", "distract goat", "distract goose", "distract cook",
+    "go wood", "distract hedgehog",
+  ]
+  expect paragraphs(lines).has("{cast_is_lost} As things stand, Scene II will be dropped.")
+  expect paragraphs(lines + ["wait"])
+    .has("Next, at the pond at 2:00: Scene III, The Gift. {no_hero} {will_be_saved}")
+  expect play(lines + ["wait", "plot"]).1
+    .contains("The Gift, at the pond. Next, once a distraction wears off.")
+
+  answer = play(lines + ["wait", "nap"]).1
+  expect answer.contains("Scene III is back on, with the squire as the Hero")
+  expect answer.contains("Scene III, The Gift ===") and not answer.contains(will_be_saved)
+}
+
+test "nor is a scene that loses its cast, if someone else will come to in time" {
+  lines: List<Str> = [
+    "befriend ostrich", "carry squire", "distract goat", "carry goose", "distract cook", "go wood",
+    "perform", "distract hedgehog",
+  ]
+  expect paragraphs(lines).has("{cast_is_lost} {will_be_saved}")
+  expect play(lines + ["nap"]).1.contains("Scene III, The Gift ===")
+}
+
+test "you hear when you've changed the forecast for a scene with no cast" {
+  lines: List<Str> = [
+    "carry ostrich", "befriend squire", "carry goose", "distract ostrich", "go wood",
+    "distract cook", "distract wizard", "distract goat", "distract hedgehog",
+  ]
+  expect paragraphs(lines).has("{cast_is_lost} {will_be_dropped}")
+  expect paragraphs(lines + ["drop ostrich"]) == [
+    "You put the ostrich down, more or less the right way up.",
+    will_be_saved,
+    "[1:20, in the wood. Scene III is at the pond at 2:00.]",
+  ]
+
+  retaken = lines + ["drop ostrich", "carry ostrich"]
+  expect paragraphs(retaken) == [
+    "You pick up the ostrich. You both feel that it works better this way round.",
+    "The ostrich is no longer distracted.",
+    will_be_dropped,
+    "[1:30, in the wood. Scene III is at the pond at 2:00.]",
+  ]
+  expect play(retaken + ["plot"]).1.contains("The Gift, at the pond. Next, but it has no cast.")
+
+  answer = play(retaken + ["nap"]).1
+  expect answer.contains("Scene III, The Gift: DROPPED") and not answer.contains(will_be_dropped)
+}
+
 fn random_line(edit rng: random.Rng, game: Game) -> Text {
   here = Actor.all.filter(actor => game.epic.world.is_here(actor))
   actor = (rng.choice(here) else :dragon).name
