@@ -192,3 +192,21 @@ test "you hear that a distraction is over ninety minutes after you last caused i
       == Actor.all.filter(actor => ends.get(actor) == after.world.now)
   })
 }
+
+test "whatever you were last told about the next scene comes true if you only wait" (seed: u32) {
+  var is_promised = true  // The day opens with a cast for the first scene.
+  _ = plays.sabotage_at_random(seed, (before, _, after) => {
+    scene = after.next_scene() else return
+    for sentence in news_between(before, after).split_text(". ") {
+      if sentence.contains("Scene {scene.numeral} will be dropped") { is_promised = false }
+      good_news = [
+        "to save Scene {scene.numeral}",
+        "Scene {scene.numeral} is back on",
+        "{scene.heading()}, with",
+      ]
+      if good_news.any(phrase => sentence.contains(phrase)) { is_promised = true }
+    }
+
+    expect is_promised == plays.is_played_if_you_wait(after)
+  })
+}

@@ -89,3 +89,10 @@ pub fn sabotage_at_random(seed: u32, check: fn(Epic, Action, Epic)) -> Epic {
 
   epic
 }
+
+// Finds out whether the next scene would be played, by waiting for its curtain.
+pub fn is_played_if_you_wait(epic: Epic) -> Bool {
+  var later = copy epic
+  while later.record.size == epic.record.size { later.take_turn(:wait) }
+  later.record.last() is some(:cast(_))
+}

@@ -49,6 +49,17 @@ test "the program gives each part to whoever played it" (seed: u32) {
   }
 }
 
+test "the program says whether a scene with no cast would be played if you waited" (seed: u32) {
+  _ = plays.sabotage_at_random(seed, (_, _, epic) => {
+    scene = epic.next_scene() else return
+    is_short = callsheet.cast_scene(epic.world, scene) is :short(_)
+    is_played = plays.is_played_if_you_wait(epic)
+    text = shown((edit page) => program(epic, edit page)).unwrapped()
+    expect text.contains("Next, once a distraction wears off.") == (is_short and is_played)
+    expect text.contains("Next, but it has no cast.") == not is_played
+  })
+}
+
 test "the inventory has your pies, your load and your friends" {
   epic = plays.after([:carry(:ostrich), :befriend(:squire)])
   expect shown((edit page) => inventory(epic, edit page)).unwrapped()
