@@ -20,6 +20,8 @@
    wherever I am.
 7. The ballad credits everyone with what they played, and nobody with anything else.
 8. My day ends early only if I type QUIT, or my input ends.
+9. Whatever I was last told about the next scene, that it will be dropped or that it will be saved,
+   comes true if I only wait.
 
 ## Other rules that a player would notice
 - The day runs from 11:30 to 8:00 in turns of ten minutes, with a scene on each hour from noon. You
@@ -39,6 +41,11 @@
   better if they come free in time.
 - While a scene is short, stand-bys go to the stage for as many of its parts as can be filled at
   once, in case someone comes free. It's dropped at its curtain, and never staged late or elsewhere.
+- A scene with no cast has a forecast, for if you only wait until its curtain: it will be dropped,
+  or a distraction will wear off in time to save it. That ends the warning when the scene is
+  announced or loses its cast, and PLOT shows it too.
+- If a turn changes that forecast, the news gives the new one alone, where it would tell of a
+  recast. It isn't repeated while it holds, or given in the turn in which the curtain rises.
 - After a scene with an understudy in it, those who played their own parts resign for good, except
   you and the ostrich. They go to the inn, but once you've held them they stay where you leave them.
 - Anyone else who has no role stays where they are.

@@ -122,6 +122,27 @@ pub fn cast_scene(world: World, scene: Scene) -> Casting {
   :short(:nobody_for(scene.parts[role]))
 }
 
+// Whether the scene could be cast by its curtain if you stood by, as distractions wear off.
+pub fn can_cast_in_time(world: World, scene: Scene) -> Bool {
+  casting.best_cast(scene.parts.map(part => hopefuls(world, scene, part))) is not none
+}
+
+// Returns the part's shortlist, and then those whose distractions will wear off in time to play it.
+fn hopefuls(world: World, scene: Scene, part: Part) -> List<Performer> {
+  var performers = shortlist(world, scene, part)
+  for actor in plot.talent_for(part) {
+    hold = world.hold_on(actor)
+    is_only_distracted = world.is_distracted(actor) and not (hold.is_carried or hold.is_friend)
+    turns_left = clock.curtain(scene) - hold.distracted_until
+    is_near = distance(world.place_of(actor), scene.stage) <= turns_left
+    if is_only_distracted and world.career_of(actor) is :working and is_near {
+      performers.push(:actor(actor))
+    }
+  }
+
+  performers
+}
+
 // Returns who should be making for the stage. If the scene is short, as many of its parts are
 // covered as can be, in case someone comes free.
 pub fn called(world: World, scene: Scene) -> List<Performer> {

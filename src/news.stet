@@ -1,5 +1,5 @@
 // Tells the player what the narrator did in a turn.
-import ./callsheet { Casting, Role, Shortage }
+import ./callsheet { Role, Shortage }
 import ./clock
 import ./narrator { Epic }
 import ./page { Page, capitalize }
@@ -13,14 +13,13 @@ import ./world { World }
 
 pub fn report(before: Epic, after: Epic, edit page: Page) {
   scene = before.next_scene() else panic("a turn was taken")
-  was = before.casting_of(scene)
-  now = after.casting_of(scene)
   is_curtain = after.record.size > before.record.size
 
   page.say_all(recoveries(before.world, after.world))
 
   // A scene that's lost at the last moment gets no warning, as it's about to be dropped.
-  if not (is_curtain and now is :short(_)) { page.say_all(recasting(scene, was, now)) }
+  is_dropped = is_curtain and after.casting_of(scene) is :short(_)
+  if not is_dropped { page.say_all(recasting(before, after, scene)) }
   page.say_all(traffic(before.world, after.world, scene))
   if is_curtain {
     tell_scene(after, scene, edit page)
@@ -35,7 +34,7 @@ pub fn announce(epic: Epic, edit page: Page) {
   notice = "Next, {scene.stage.located()} at {clock.show(clock.curtain(scene))}: {scene.heading()}"
   page.say(match epic.casting_of(scene) {
     :cast(_) => "{notice}, with {views.billing(epic.call_sheet())}."
-    :short(shortage) => "{notice}. {warning(scene, shortage)}"
+    :short(shortage) => "{notice}. {warning(epic.world, scene, shortage)}"
   })
 }
 
@@ -45,11 +44,17 @@ fn recoveries(before: World, after: World) -> List<Text> {
     .map(actor => "{capitalize(actor.title())} is no longer distracted.")
 }
 
-fn recasting(scene: Scene, was: Casting, now: Casting) -> List<Text> {
+fn recasting(before: Epic, after: Epic, scene: Scene) -> List<Text> {
+  was = before.casting_of(scene)
+  now = after.casting_of(scene)
   match (was, now) {
-    (:short(_), :short(_)) => []
+    (:short(_), :short(_)) => {
+      latest = forecast(after.world, scene)
+      if latest == forecast(before.world, scene) { [] } else { [latest] }
+    }
     (:cast(_), :short(shortage)) => [
-      "The narrator turns the cast list over, and the back is blank. {warning(scene, shortage)}",
+      "The narrator turns the cast list over, and the back is blank.",
+      warning(after.world, scene, shortage),
     ]
     (:short(_), :cast(_)) => [
       "Scene {scene.numeral} is back on, with {views.billing(now.roles(scene))}.",
@@ -72,8 +77,17 @@ fn recasting(scene: Scene, was: Casting, now: Casting) -> List<Text> {
   }
 }
 
-fn warning(scene: Scene, shortage: Shortage) -> Text {
-  "{excuse(shortage)} As things stand, Scene {scene.numeral} will be dropped."
+fn warning(world: World, scene: Scene, shortage: Shortage) -> Text {
+  "{excuse(shortage)} {forecast(world, scene)}"
+}
+
+// Says what will become of a scene that has no cast, if the player only waits.
+fn forecast(world: World, scene: Scene) -> Text {
+  if callsheet.can_cast_in_time(world, scene) {
+    "A distraction will wear off in time to save Scene {scene.numeral}."
+  } else {
+    "As things stand, Scene {scene.numeral} will be dropped."
+  }
 }
 
 fn excuse(shortage: Shortage) -> Text {

@@ -33,11 +33,24 @@ test "a scene reaches you at lunch, with notice of the next" {
 }
 
 test "a scene in danger is announced, and so is its rescue" {
-  lost = recasting(:race, :cast([:you, :actor(:goat)]), :short(:nobody_for(:steed))).join(" ")
-  expect lost.contains("The Noble Steed has to bear a rider")
-  expect lost.contains("Scene I will be dropped")
-  expect recasting(:race, :short(:too_few), :cast([:you, :actor(:mop)]))
-    == ["Scene I is back on, with you as the Hero and the mop as the Noble Steed."]
+  thefts: List<Action> = [
+    :walk(:inn),
+    :carry(:baguette),
+    :walk(:racecourse),
+    :walk(:pond),
+    :carry(:sword),
+    :befriend(:goose),
+    :walk(:wood),
+    :carry(:hedgehog),
+    :walk(:tower),
+    :carry(:mop),
+  ]
+  lost = news_of(thefts)
+  expect lost.contains("The Blade of Destiny has to be brandished")
+  expect lost.contains("Scene III will be dropped")
+  expect recasting(plays.after(thefts), plays.after(thefts + [:put_down(:mop)]), :gift) == [
+    "Scene III is back on, with the ostrich as the Hero, the naiad as the Lady of the Lake and the mop as the Blade of Destiny.",
+  ]
 }
 
 // The news of a dropped scene names the part that nobody could play, if there was one.
@@ -116,6 +129,14 @@ test "you can play the Hero with your arms full" {
     .contains("without putting down the ostrich")
 }
 
+fn true_forecast(epic: Epic, scene: Scene) -> Text {
+  if plays.is_played_if_you_wait(epic) {
+    "A distraction will wear off in time to save Scene {scene.numeral}."
+  } else {
+    "As things stand, Scene {scene.numeral} will be dropped."
+  }
+}
+
 test "the notice of a scene gives each part to whoever is cast in it" (seed: u32) {
   _ = plays.play_at_random(seed, (before, _, after) => {
     scene = after.next_scene() else return
@@ -125,7 +146,7 @@ test "the notice of a scene gives each part to whoever is cast in it" (seed: u32
     expect notice.contains(scene.heading())
     match callsheet.cast_scene(after.world, scene) {
       :cast(cast) => expect wording.billed(notice, scene) == cast
-      :short(_) => expect notice.contains("Scene {scene.numeral} will be dropped")
+      :short(_) => expect notice.ends_with(true_forecast(after, scene))
     }
   })
 }
@@ -141,14 +162,21 @@ test "you hear of each resignation, and of no other" (seed: u32) {
   })
 }
 
-test "you hear whenever a scene falls short, and whenever it's back on" (seed: u32) {
+test "you hear whenever a scene falls short, its forecast changes, or it's back on" (seed: u32) {
   _ = plays.sabotage_at_random(seed, (before, _, after) => {
     scene = before.next_scene() else panic("a turn was taken")
     was_short = callsheet.cast_scene(before.world, scene) is :short(_)
     now = after.record.get(Int(scene)) else callsheet.cast_scene(after.world, scene)
     news = news_between(before, after)
-    is_lost = not was_short and now is :short(_) and after.next_scene() == scene
-    expect news.contains("Scene {scene.numeral} will be dropped") == is_lost
+    is_short = now is :short(_) and after.next_scene() == scene
+    is_lost = is_short and not was_short
+    has_changed =
+      is_short and was_short and true_forecast(before, scene) != true_forecast(after, scene)
+    forecasts = news.count("Scene {scene.numeral} will be dropped")
+      + news.count("save Scene {scene.numeral}.")
+    expect forecasts == if is_lost or has_changed { 1 } else { 0 }
+    expect news.contains("the back is blank") == is_lost
+    if is_lost or has_changed { expect news.contains(true_forecast(after, scene)) }
 
     rescue = news.cut_text("Scene {scene.numeral} is back on").1
     expect (rescue is not none) == (was_short and now is :cast(_))

@@ -114,8 +114,7 @@ pub fn program(epic: Epic, edit page: Page) {
     state = if epic.record.get(at) is some(outcome) {
       if outcome is :cast(_) { "Played by {billing(outcome.roles(scene))}." } else { "DROPPED." }
     } else if epic.next_scene() == scene {
-      sheet = epic.call_sheet()
-      if sheet.is_empty() { "Next, but it has no cast." } else { "Next, with {billing(sheet)}." }
+      outlook(epic, scene)
     } else {
       "Needs {listing(scene.parts.map(part => "{part.title}"))}."
     }
@@ -125,6 +124,17 @@ pub fn program(epic: Epic, edit page: Page) {
   }
 
   page.block(lines)
+}
+
+// Says how the next scene stands.
+fn outlook(epic: Epic, scene: Scene) -> Text {
+  sheet = epic.call_sheet()
+  if not sheet.is_empty() { return "Next, with {billing(sheet)}." }
+  if callsheet.can_cast_in_time(epic.world, scene) {
+    "Next, once a distraction wears off."
+  } else {
+    "Next, but it has no cast."
+  }
 }
 
 // Lists roles as in "the ostrich as the Hero and the goat as the Noble Steed".
