@@ -47,6 +47,8 @@ These hold for every turn, whatever you do in it (`take_turn`, in src/narrator.s
 - The narrator never loses a scene. If a cast could reach the stage in time once you have acted,
   counting those whose distractions will wear off, then one still can after the turn. So if you
   stand by, that scene is played.
+- The forecast that's worked out for the next scene, that it will be played or dropped, comes true
+  if you only wait. Waiting never changes it.
 - At the curtain, in order of billing, each role goes to the best performer there who leaves the
   rest possible to fill. A scene is dropped only if they can't all be filled, and the reason that's
   recorded is true.
@@ -80,6 +82,8 @@ src/troupe.stet as given. They don't show that the program never panics.
   come free. That it's the best of those on the stage is proved.
 - That the stand-bys for a short scene are also enough if you later let someone go, or turn up
   yourself. This is tested on generated shortlists and on random days.
+- That you're told the forecast, in the right words and whenever it changes. After each turn of a
+  random day, the latest news and PLOT are compared with what happens if you wait.
 - Who is said to have done what. Each scene's story and verse are checked against a hand-written
   list of deeds, for every cast that's able to play it.
 - The other printed words. Random days check that every scene, drop, recast and resignation is

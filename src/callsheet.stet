@@ -124,11 +124,17 @@ pub fn cast_scene(world: World, scene: Scene) -> Casting {
 
 // Whether the scene could be cast by its curtain if you stood by, as distractions wear off.
 pub fn can_cast_in_time(world: World, scene: Scene) -> Bool {
+  claim result == any cast: List<Performer> { can_be_had(world, scene, cast) }
+
   casting.best_cast(scene.parts.map(part => hopefuls(world, scene, part))) is not none
 }
 
 // Returns the part's shortlist, and then those whose distractions will wear off in time to play it.
 fn hopefuls(world: World, scene: Scene, part: Part) -> List<Performer> {
+  claim every performer: Performer {
+    result.has(performer) == may_yet_play(world, scene, part, performer)
+  }
+
   var performers = shortlist(world, scene, part)
   for actor in plot.talent_for(part) {
     hold = world.hold_on(actor)

@@ -62,6 +62,16 @@ pub fn Epic.take_turn(edit self, action: Action) {
     if is_castable((old @world).just_after(action), scene) { is_safe(self, scene) }
   }
 
+  // The forecast comes true: waiting never changes it, and at the curtain it's what happens.
+  claim if action is :wait and (old self).next_scene() is some(scene) {
+    callsheet.can_cast_in_time(old @world, scene)
+      == if @world.now < clock.curtain(scene) {
+        callsheet.can_cast_in_time(@world, scene)
+      } else {
+        @record[Int(scene)] is :cast(_)
+      }
+  }
+
   // A scene is cast before anyone resigns over it.
   claim every scene: Scene {
     if succeeds and @world.now == clock.curtain(scene) {
@@ -232,7 +242,7 @@ fn Epic.narrate(edit self) {
 
   claim if (old self).next_scene() is some(scene) {
     is_directed_fairly(old @world, @world, scene)
-      and if is_castable(old @world, scene) { is_safe(self, scene) }
+      and is_safe(self, scene) == is_castable(old @world, scene)
   }
 
   scene = @next_scene() else panic("there's a scene to come until closing time")
@@ -253,6 +263,11 @@ fn Epic.narrate(edit self) {
     }
   }
 
+  // Nobody gains on the clock, so a cast that can be had now could be had a turn ago.
+  prove every cast: List<Performer> {
+    if callsheet.can_be_had(@world, scene, cast) { callsheet.can_be_had(before, scene, cast) }
+  }
+
   if @world.now == clock.curtain(scene) { @record.push(settle(@world, scene)) }
 }
 
@@ -260,7 +275,7 @@ fn Epic.narrate(edit self) {
 fn settle(world: World, scene: Scene) -> Casting {
   proved require world.now == clock.curtain(scene)
   claim is_settled_fairly(world, scene, result)
-  claim if is_castable(world, scene) { result is :cast(_) }
+  claim (result is :cast(_)) == is_castable(world, scene)
 
   callsheet.cast_scene(world, scene)
 }
