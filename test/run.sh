@@ -25,6 +25,16 @@ expect_text 'Scene III, The Gift: DROPPED'
 expect_text 'The Blade of Destiny has to be brandished'
 expect_text 'Scenes dropped The Gift (III) and The Battle (VII)'
 
+# EXIT and Q leave the day running, for QUIT or the end of the input to finish.
+printf '%s\n' 'go cave' exit q w 'Quit!' | "$PROGRAM" > out
+expect_text 'the ballad, QUIT. [11:50, in the cave. Scene I is at the racecourse at 12:00.] You set off for the tower.'
+expect_text '[12:00, at the tower. Scene II is in the wood at 1:00.] You take the rest of the day off.'
+
+printf '%s\n' 'befriend ostrich' 'distract squire' 'distract goat' 'distract goose' \
+  'distract cook' 'go wood' 'distract hedgehog' 'EXIT!' | "$PROGRAM" > out
+expect_text 'the ballad, QUIT. [12:50, in the wood. Scene II is here at 1:00.] You take the rest of the day off.'
+expect_text 'Scenes dropped The Prophecy (II)'
+
 # Bytes that aren't text, a line of 20 MB, and a great many lines.
 {
   printf '\377\376\033[2J\000\n'
