@@ -1,23 +1,17 @@
 # Notes
 
-## Open questions about the spec
-- Does it undo your action if the narrator casts someone whom you put down or sent away? We say no:
-  letting go makes them free again, and it's how you steer the casting.
-- May a thing play a creature, or a creature a thing? We say yes, if it's able: a turnip can wait
-  to be rescued, and a goose can be brandished.
-- Is a scene "openly dropped" if you have quit, and only the ballad and the credits say so? We say
-  yes. Quitting could instead print the rest of the day's news first.
-
 ## Rules that must always hold
 1. The narrator never makes me do anything. I move only when I say so, and I'm in a scene only if I
    asked to be.
 2. The narrator never undoes what I did. Whoever I've carried off, befriended or distracted stays
-   that way, and where I left them.
-3. A role goes only to someone who is free, able to play it, and there when the curtain rises.
+   that way, and where I left them. Casting someone whom I put down or sent away doesn't undo my
+   action.
+3. A role goes only to someone who is free, able to play it, and there when the curtain rises. A
+   thing may play a creature, or a creature a thing, if it's able.
 4. Nobody is in two places at once. Nobody plays two roles in a scene, or travels faster than I do.
 5. Each role goes to the best who can be had, and a scene is dropped only if it can't be cast.
 6. The quest goes on regardless. Every scene is played or openly dropped, on time, and I hear of it
-   wherever I am.
+   wherever I am. After I quit, a drop is open enough if the ballad and the credits both tell of it.
 7. The ballad credits everyone with what they played, and nobody with anything else.
 8. My day ends early only if I type QUIT, or my input ends.
 9. Whatever I was last told about the next scene, that it will be dropped or that it will be saved,
