@@ -7,34 +7,49 @@
    that way, and where I left them. Casting someone whom I put down or sent away doesn't undo my
    action.
 3. A role goes only to someone who is free, able to play it, and there when the curtain rises. A
-   thing may play a creature, or a creature a thing, if it's able.
+   thing may play a creature, or a creature a thing, if it's able. A friend counts as free for the
+   part that I chose for them, unless they're carried or distracted.
 4. Nobody is in two places at once. Nobody plays two roles in a scene, or travels faster than I do.
-5. Each role goes to the best who can be had, and a scene is dropped only if it can't be cast.
+5. Each role that isn't taken by me or my choice goes to the best who can be had, and a scene is
+   dropped only if it can't be cast.
 6. The quest goes on regardless. Every scene is played or openly dropped, on time, and I hear of it
    wherever I am. After I quit, a drop is open enough if the ballad and the credits both tell of it.
 7. The ballad credits everyone with what they played, and nobody with anything else.
 8. My day ends early only if I type QUIT, or my input ends.
 9. Whatever I was last told about the next scene, that it will be dropped or that it will be saved,
    comes true if I only wait.
+10. Whoever I chose for a part plays it if they're free and can get there, unless I play it myself,
+    or it would cost the scene or a higher-billed choice.
+11. A friend plays no part but the one that I chose for them, and is never moved to play it.
 
 ## Other rules that a player would notice
 - The day runs from 11:30 to 8:00 in turns of ten minutes, with a scene on each hour from noon. You
   act first in a turn, and then the narrator recasts and the cast walks one road.
-- A road, or one piece of meddling, takes a turn, and lunch takes three. Looking, talking, and
+- A road, a CAST or one piece of meddling takes a turn, and lunch takes three. Looking, talking, and
   anything that's refused or not understood take none.
 - Meddling is never guessed at. It takes a set phrase, such as "pick the goose up" or "give the
   troll a pie", so "get into the wheelbarrow" and "drop the squire at the inn" do nothing. Nor does
   "act up" perform, or "run off the bridge" walk you there.
-- You start with one pie, and lunch makes it three. A friend costs a pie and refuses all roles. A
+- You start with one pie, and lunch makes it three. A friend costs a pie, and refuses all roles but
+  the one that you chose for them, which they can only be cast in while they're at the stage. A
   creature who's your friend follows you, even while distracted, and a prop stays where it is.
 - A distraction lasts ninety minutes from the last time that you caused it.
 - Your arms hold four units. Small things are one, people and large props are two, the ostrich is
   three, and the troll and the dragon are four.
 - You can only play the Hero, and only by asking on the stage of the next scene.
-- Top billing is cast first, and may take someone from a lesser role. A role goes back to someone
-  better if they come free in time.
+- CAST takes just the words NAME AS PART, where a part is its short name or its full title. Any
+  other CAST line gets a hint, except that CAST alone, or with only words such as "around", is WHO.
+- CAST is refused for the first of these: they aren't here, they aren't able, they've resigned, no
+  scene to come has the part, or they're already your choice for it. They needn't be free.
+- A choice lasts all day, until you choose someone else for the part or another part for them. It's
+  still listed after they resign, or the part's last scene is over.
+- If you PERFORM, you're the Hero. Then, in order of billing, each choice who's free and near enough
+  gets their part, unless the scene couldn't then be cast. One who doesn't is cast like anyone else.
+- Of the remaining parts, top billing is cast first, and may take someone from a lesser role. A role
+  goes back to your choice, or to someone better, if they come free in time.
 - While a scene is short, stand-bys go to the stage for as many of its parts as can be filled at
-  once, in case someone comes free. It's dropped at its curtain, and never staged late or elsewhere.
+  once, in case someone comes free, and then favor your choices in order of billing. It's dropped at
+  its curtain, and never staged late or elsewhere.
 - A scene with no cast has a forecast, for if you only wait until its curtain: it will be dropped,
   or a distraction will wear off in time to save it. That ends the warning when the scene is
   announced or loses its cast, and PLOT shows it too.
@@ -42,6 +57,11 @@
   recast. It isn't repeated while it holds, or given in the turn in which the curtain rises.
 - After a scene with an understudy in it, those who played their own parts resign for good, except
   you and the ostrich. They go to the inn, but once you've held them they stay where you leave them.
+  A choice is an understudy unless the part was written for them.
+- A friend who resigns stays your friend, and plays no more. You've held them, so they don't go to
+  the inn, however soon you dismiss them.
+- LOOK PART has all the forms of LOOK NAME, including WHERE and the part by itself. A line that
+  names both an actor and a part looks at the actor, unless they come after "with" or "about".
 - Anyone else who has no role stays where they are.
 - BALLAD, EXIT and Q take no time and change nothing. BALLAD points you to PLOT, and the other two
   to GO and QUIT.
