@@ -1,5 +1,6 @@
 // Reads a line that the player typed.
 import ./map { Direction, Place }
+import ./plot { Part }
 import ./troupe { Actor }
 
 // Something that you can do to an actor.
@@ -21,6 +22,7 @@ pub type Command =
   | head(Direction)
   | seek(Actor)
   | apply(Verb, Actor)
+  | look_part(Part)
   | pester_narrator(Verb)
 
 pub type Confusion =
@@ -63,6 +65,7 @@ pub fn parse(line: Str) -> Command {
   // There's nothing to give but pies.
   if first == "give" and not rest.has("pie") { fail Confusion.not_a_gift }
   if verb_named(first) is some(verb) {
+    if verb is :examine and part_looked_at(rest) is some(part) { return :look_part(part) }
     if addressed(rest).has("narrator") { return :pester_narrator(verb) }
     actor = object(rest)
     if verb is :carry | :put_down | :befriend | :dismiss | :distract {
@@ -74,6 +77,7 @@ pub fn parse(line: Str) -> Command {
   }
 
   if Actor.from_name(words.join(" ")) is some(actor) { return :apply(:examine, actor) }
+  if part_named(words) is some(part) { return :look_part(part) }
   destination(words.join(" "), typed) else fail Confusion.unknown_verb
 }
 
@@ -177,11 +181,16 @@ fn whereabouts(phrase: Str) -> Command? {
 }
 
 // Returns the words that say whom it's done to, as "dragon" does in "distract dragon with mop".
-fn addressed(words: [Text]) -> [Text] {
+fn addressed(words: [Text]) -> [Text] { before_any_aside(words, is_someone) }
+
+fn is_someone(word: Str) -> Bool { word == "narrator" or Actor.from_name(word) is not none }
+
+// Returns the words as far as any "with" or "about" that comes after a name.
+fn before_any_aside(words: [Text], is_name: fn(Str) -> Bool) -> [Text] {
   var is_anyone_named = false
   for at, word in words {
     if word is "with" | "about" and is_anyone_named { return words[..at] }
-    if word == "narrator" or Actor.from_name(word) is not none { is_anyone_named = true }
+    if is_name(word) { is_anyone_named = true }
   }
 
   words
@@ -192,4 +201,19 @@ fn object(words: [Text]) -> Actor {
   named = Actor.all.filter(actor => names.has(actor.name))
   if named.size > 1 { fail Confusion.several_actors }
   named.first() else fail Confusion.no_actor
+}
+
+// Returns none if the words name no part, or name someone as well. Each part's title has its short
+// name in it.
+fn part_looked_at(words: [Text]) -> Part? {
+  names = before_any_aside(words, word => is_someone(word) or Part.from_name(word) is not none)
+  if names.any(word => is_someone(word)) { return none }
+  named = Part.all.filter(part => names.has(part.name))
+  if named.size > 1 { fail Confusion.several_actors }
+  named.first()
+}
+
+// Returns the part whose short name or full title is just these words.
+fn part_named(words: [Text]) -> Part? {
+  Part.all.first_where(part => words == typed_words(part.name) or words == typed_words(part.title))
 }

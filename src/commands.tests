@@ -171,3 +171,34 @@ test "what you do it with, or ask about, never changes whom it's done to" {
     }
   }
 }
+
+test "a part can be looked at in every way that an actor can" {
+  part = each(Part.all)
+  forms: [Str] = [
+    "X",
+    "the X?",
+    "look X",
+    "Look at the X.",
+    "l X",
+    "x X",
+    "examine X",
+    "where is the X",
+    "look for my X please",
+    "look at the X with the mop",
+    "look at the X with the narrator",
+  ]
+  for form in forms {
+    expect parse(form.replace("X", "goose")) == :apply(:examine, :goose)
+    expect parse(form.replace("X", part.name)) == :look_part(part)
+    expect parse(form.replace("X", part.title)) == :look_part(part)
+  }
+}
+
+expect parse("look at the hero and the steed") fails :several_actors
+expect parse("look at the goose as the hero") == :apply(:examine, :goose)
+expect parse("look at our hero, the goose") == :apply(:examine, :goose)
+expect parse("look at the hero and the narrator") == :pester_narrator(:examine)
+expect parse("ask the hero about the goose") == :apply(:talk, :goose)
+expect parse("carry the blade") fails :no_actor
+expect parse("look at the lake") fails :no_actor
+expect parse("find the hero") fails :no_destination

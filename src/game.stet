@@ -98,6 +98,7 @@ fn Game.obey(edit self, command: Command, edit page: Page) {
     :look => views.look(@epic, edit page)
     :map => views.chart(@epic, edit page)
     :plot => views.program(@epic, edit page)
+    :look_part(part) => views.lineup(@epic, part, edit page)
     :troupe => views.who(@epic, edit page)
     :inventory => views.inventory(@epic, edit page)
     :help => replies.help(edit page)

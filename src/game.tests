@@ -25,6 +25,7 @@ test "looking, confusion and refusals take no time" {
     "i",
     "help",
     "x goat",
+    "look hero",
     "talk squire",
     "xyzzy",
     "carry narrator",
@@ -195,6 +196,12 @@ test "you hear when you've changed the forecast for a scene with no cast" {
 
   answer = play(retaken + ["nap"]).1
   expect answer.contains("Scene III, The Gift: DROPPED") and not answer.contains(will_be_dropped)
+}
+
+test "looking at a part shows who's in line for it, best first" {
+  expect paragraphs(["look hero"])[0]
+    == "In line for the Hero: the ostrich (cast as the Hero), the squire, the goose, the cook, "
+      + "the goat (cast as the Noble Steed) and the hedgehog."
 }
 
 fn random_line(edit rng: random.Rng, game: Game) -> Text {

@@ -42,6 +42,7 @@ const commands_explained: [(Str, Str)] = [
   ("look, map, who", "See what's here, where the roads go, and where everyone is."),
   ("plot, inventory", "See how the epic is getting on, and how you are."),
   ("look NAME", "See what they can play. You can also TALK to them."),
+  ("look PART", "See who's in line to play it."),
   ("quit", "Let the day finish without you, and hear the ballad."),
 ]
 

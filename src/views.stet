@@ -65,6 +65,11 @@ pub fn examine(epic: Epic, actor: Actor, edit page: Page) {
   ])
 }
 
+pub fn lineup(epic: Epic, part: Part, edit page: Page) {
+  line = plot.talent_for(part)
+  page.say("In line for {part.title}: {listing(line.map(actor => introduce(epic, actor)))}.")
+}
+
 pub fn inventory(epic: Epic, edit page: Page) {
   carried = epic.world.carried()
   friends = epic.world.friends()
