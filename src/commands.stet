@@ -23,6 +23,7 @@ pub type Command =
   | seek(Actor)
   | apply(Verb, Actor)
   | look_part(Part)
+  | cast(Actor, Part)
   | pester_narrator(Verb)
 
 pub type Confusion =
@@ -32,6 +33,7 @@ pub type Confusion =
   | several_actors
   | not_a_gift
   | not_plain
+  | unclear_cast
   | no_ballad_yet
   | leave_or_quit
 
@@ -58,6 +60,7 @@ pub fn parse(line: Str) -> Command {
     return destination(rest.join(" "), typed) else fail Confusion.no_destination
   }
 
+  if first == "cast" { return casting(typed) else fail Confusion.unclear_cast }
   if first == "get" and typed.has("on") {
     return :apply(:ride, if rest.is_empty() { :ostrich } else { object(rest) })
   }
@@ -154,6 +157,12 @@ fn verb_named(word: Str) -> Verb? {
     "eat" => :taste
     else => none
   }
+}
+
+// Like meddling, casting is never guessed at.
+fn casting(typed: [Text]) -> Command? {
+  ["cast", name, "as", ..] = typed else return none
+  :cast(try Actor.from_name(name), try part_named(typed[3..]))
 }
 
 fn destination(phrase: Str, typed: [Text]) -> Command? {

@@ -202,3 +202,35 @@ expect parse("ask the hero about the goose") == :apply(:talk, :goose)
 expect parse("carry the blade") fails :no_actor
 expect parse("look at the lake") fails :no_actor
 expect parse("find the hero") fails :no_destination
+
+test "anyone can be named for any part, by its short name or its full title" {
+  (actor, part) = (each(Actor.all), each(Part.all))
+  expect parse("cast {actor.name} as {part.name}") == :cast(actor, part)
+  expect parse("Please, cast {actor.title()} as {part.title}.") == :cast(actor, part)
+}
+
+expect parse("cast") == :troupe
+
+test "any other line that begins with CAST gets the hint" {
+  expect parse(
+    each(
+      "cast me as hero",
+      "cast narrator as hero",
+      "cast squire",
+      "cast squire as",
+      "cast as hero",
+      "cast squire as goat",
+      "cast hero as squire",
+      "cast goose and squire as hero",
+      "cast goose as hero or blade",
+      "cast goose as hero of the lake",
+      "cast goose as hero with a pie",
+    )
+  ) fails :unclear_cast
+}
+
+test "of all short lines, only the one that plainly asks for it casts someone" {
+  lines =
+    short_lines(["cast goose", "cast off", "back cast"], small_words + ["goose", "as", "hero"])
+  expect lines_meaning(:cast(:goose, :hero), lines) == ["cast goose as hero"]
+}

@@ -72,6 +72,7 @@ spec fn asks_for(command: Command, before: Epic, deed: Action) -> Bool {
     :befriend(actor) => command == :apply(:befriend, actor)
     :dismiss(actor) => command == :apply(:dismiss, actor)
     :distract(actor) => command == :apply(:distract, actor)
+    :choose(actor, part) => command == :cast(actor, part)
     :eat => command is :lunch
     :volunteer(scene) => command is :perform and before.next_scene() == scene
   }
@@ -121,6 +122,7 @@ fn Game.obey(edit self, command: Command, edit page: Page) {
       @spend(:eat, lunch_turns, edit page)
     }
     :perform => @spend(:volunteer(scene), turns_left, edit page)
+    :cast(actor, part) => @spend(:choose(actor, part), 1, edit page)
     :go(place) => @visit(place, edit page)
     :seek(actor) => @visit(@epic.world.place_of(actor), edit page)
     :head(direction) => match here.neighbor(direction) {

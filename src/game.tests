@@ -1,5 +1,5 @@
 import random
-import ./plot { Scene }
+import ./plot { Part, Scene }
 
 // Returns the game after these lines, and its answer to the last of them.
 fn play(lines: [Str]) -> (Game, Text) {
@@ -204,6 +204,55 @@ test "looking at a part shows who's in line for it, best first" {
       + "the goat (cast as the Noble Steed) and the hedgehog."
 }
 
+test "casting someone takes a turn" {
+  expect paragraphs(["cast squire as lady"]) == [
+    "You have a word with the narrator. (The squire is your choice for the Lady of the Lake.)",
+    "[11:40, at the racecourse. Scene I is here at 12:00.]",
+  ]
+}
+
+// Expects the line to get this reply after those before it, and to change nothing.
+fn expect_refused(setup: List<Str>, line: Str, reply: Str) {
+  expect paragraphs(setup + [line])[0] == reply
+  expect play(setup + [line]).0.epic == play(setup).0.epic
+}
+
+test "a choice is refused for the first reason that applies, and takes no time" {
+  expect_refused([], "cast sword as hero", "The sword is at the pond, and you are not.")
+  expect_refused(
+    [],
+    "cast squire as mentor",
+    "The Wise Mentor has to look as if they know something, and the squire can't.",
+  )
+  expect_refused(
+    [],
+    "cast me as hero",
+    "Say CAST NAME AS PART. To play the Hero yourself, PERFORM.",
+  )
+
+  var lines: List<Str> = ["cast squire as lady"]
+  expect_refused(
+    lines,
+    "cast squire as lady",
+    "The squire is already your choice for the Lady of the Lake.",
+  )
+
+  lines.append(["go wood", "cast wizard as mentor", "nap"])
+  expect_refused(
+    lines,
+    "cast wizard as hero",
+    "The Hero has to stride about, and the wizard can't.",
+  )
+  expect_refused(lines, "cast wizard as mentor", "The wizard has resigned.")
+
+  expect_refused(
+    ["cast squire as lady", "carry squire", "go pond", "nap", "nap"],
+    "cast squire as lady",
+    "No scene to come has the Lady of the Lake in it.",
+  )
+  expect_refused(["go pond", "nap", "nap", "nap"], "cast naiad as lady", "The naiad has resigned.")
+}
+
 fn random_line(edit rng: random.Rng, game: Game) -> Text {
   here = Actor.all.filter(actor => game.epic.world.is_here(actor))
   actor = (rng.choice(here) else :dragon).name
@@ -214,9 +263,12 @@ fn random_line(edit rng: random.Rng, game: Game) -> Text {
   others: [Str] = [
     "look", "map", "plot", "who", "i", "help", "wait", "nap", "lunch", "perform", "n", "w",
   ]
-  match rng.below(6) {
+  part = Part.all[rng.below(Part.all.size)]
+  match rng.below(8) {
     0 => "go {place}"
     1 => others[rng.below(others.size)]
+    2 => "cast {actor} as {part.name}"
+    3 => "look {part.title}"
     else => "{verbs[rng.below(verbs.size)]} {actor}"
   }
 }
@@ -253,6 +305,7 @@ fn turns_asked_for(command: Command, epic: Epic) -> List<Action> {
     :apply(:befriend, actor) => [:befriend(actor)]
     :apply(:dismiss, actor) => [:dismiss(actor)]
     :apply(:distract, actor) => [:distract(actor)]
+    :cast(actor, part) => [:choose(actor, part)]
     else => []
   }
 }

@@ -63,6 +63,7 @@ pub table confused(confusion: Confusion) -> Str {
   :several_actors => "One at a time, please."
   :not_a_gift     => "The only gift that anyone wants is a pie. You can DROP anything else."
   :not_plain      => "The narrator daren't guess. Say CARRY, DROP, BEFRIEND, DISMISS or DISTRACT, and then just the name."
+  :unclear_cast   => "Say CAST NAME AS PART. To play the Hero yourself, PERFORM."
   :no_ballad_yet  => "The ballad is sung at the end of the day. PLOT shows the story so far."
   :leave_or_quit  => "To leave here, GO somewhere. To end the day and hear the ballad, QUIT."
 }
@@ -88,6 +89,11 @@ pub fn refused(epic: Epic, refusal: Refusal) -> Text {
     :no_pie(actor) => "{subject(actor)} is open to friendship, but you are out of pies. Have LUNCH."
     :not_friend(actor) =>
       "You can only dismiss a friend, and {actor.title()} is merely a colleague."
+    :not_able(actor, part) =>
+      "{capitalize(part.title)} has to {part.demand}, and {actor.title()} can't."
+    :resigned(actor) => "{subject(actor)} has resigned."
+    :no_scene_left(part) => "No scene to come has {part.title} in it."
+    :already_chosen(actor, part) => "{subject(actor)} is already your choice for {part.title}."
     :not_at_inn => "Lunch is served at the inn."
     :no_hero(scene) =>
       "The Hero isn't in {scene.heading()}. The narrator is touched that you asked."
@@ -114,6 +120,8 @@ pub fn done(epic: Epic, action: Action) -> Text? {
       until = clock.show(epic.world.hold_on(actor).distracted_until)
       "{banter.distracted(actor)} (Distracted until {until}.)"
     }
+    :choose(actor, part) =>
+      "You have a word with the narrator. ({subject(actor)} is your choice for {part.title}.)"
     :eat => lunch(epic)
     :volunteer(_) => "You offer to play the Hero. The narrator tries not to look grateful."
   }

@@ -1,7 +1,7 @@
 // Where everyone is, and what you have done to them. Only `act` changes what's yours.
 import ./clock { Time }
 import ./map { Place, distance }
-import ./plot { Scene }
+import ./plot { Part, Scene }
 import ./troupe { Actor }
 
 pub const arm_room = 4
@@ -9,6 +9,7 @@ pub const pies_per_lunch = 3
 pub const distraction_turns = 9
 
 const actor_count = Actor.all.size
+const part_count = Part.all.size
 
 // Something that you can do in one turn.
 pub type Action =
@@ -19,6 +20,7 @@ pub type Action =
   | befriend(Actor)
   | dismiss(Actor)
   | distract(Actor)
+  | choose(Actor, Part)
   | eat
   | volunteer(Scene)
 
@@ -31,6 +33,10 @@ pub type Refusal =
   | already_friend(Actor)
   | no_pie(Actor)
   | not_friend(Actor)
+  | not_able(Actor, Part)
+  | resigned(Actor)
+  | no_scene_left(Part)
+  | already_chosen(Actor, Part)
   | not_at_inn
   | no_hero(Scene)
   | not_on_stage(Scene)
@@ -42,6 +48,7 @@ pub data Player {
   place: Place = :racecourse,
   pies: Size = 1,
   holds: [Hold; actor_count] = [Hold {}; actor_count],
+  choices: [Actor?; part_count] = [none; part_count],
   volunteered_for: Scene? = none,
   deeds: List<Action> = [],
 }
@@ -61,6 +68,12 @@ pub type World {
   }
   // An offer to play the Hero is one that you made.
   claim if @player.volunteered_for is some(scene) { @player.deeds.has(:volunteer(scene)) }
+  // Nobody is your choice for two parts.
+  claim every part: Part, other: Part {
+    if @player.choices[Int(part)] is some(actor) and @player.choices[Int(other)] == actor {
+      part == other
+    }
+  }
   // Nothing but your own action changes you, your holds, or the place of anyone that you hold.
   claim every pub method except [act] { leaves_you_alone(old self, self) }
 
@@ -91,6 +104,8 @@ pub fn World.hold_on(self, actor: Actor) -> Hold { @player.holds[Int(actor)] }
 
 pub fn World.career_of(self, actor: Actor) -> Career { @careers[Int(actor)] }
 
+pub fn World.choice_for(self, part: Part) -> Actor? { @player.choices[Int(part)] }
+
 pub fn World.is_here(self, actor: Actor) -> Bool { @place_of(actor) == @player.place }
 
 pub fn World.is_distracted(self, actor: Actor) -> Bool { @now < @hold_on(actor).distracted_until }
@@ -105,6 +120,10 @@ pub fn World.carried(self) -> List<Actor> { Actor.all.filter(actor => @hold_on(a
 pub fn World.friends(self) -> List<Actor> { Actor.all.filter(actor => @hold_on(actor).is_friend) }
 
 pub fn World.lunches(self) -> Int { @player.deeds.count(deed => deed is :eat) }
+
+fn World.is_still_to_come(self, part: Part) -> Bool {
+  Scene.all.any(scene => @now < clock.curtain(scene) and scene.parts.has(part))
+}
 
 // A befriended prop is loyal, but has no legs.
 pub fn comes_along(actor: Actor, hold: Hold) -> Bool {
@@ -130,6 +149,11 @@ spec fn is_allowed(action: Action, world: World) -> Bool {
       world.place_of(actor) == you.place and not world.hold_on(actor).is_friend and you.pies > 0
     :dismiss(actor) => world.place_of(actor) == you.place and world.hold_on(actor).is_friend
     :distract(actor) => world.place_of(actor) == you.place
+    :choose(actor, part) => world.place_of(actor) == you.place
+      and plot.talent_for(part).has(actor)
+      and world.career_of(actor) is :working
+      and any scene: Scene { scene.parts.has(part) and clock.curtain(scene) > world.now }
+      and world.choice_for(part) != actor
     :eat => you.place is :inn
     :volunteer(scene) => you.place == scene.stage and scene.parts.has(:hero)
   }
@@ -150,6 +174,11 @@ pub fn World.refusal(self, action: Action) -> Refusal? {
       :arms_full(actor)
     :befriend(actor) if @hold_on(actor).is_friend => :already_friend(actor)
     :befriend(actor) if @player.pies == 0 => :no_pie(actor)
+    :choose(actor, _) if not @is_here(actor) => :not_here(actor)
+    :choose(actor, part) if not plot.is_able(:actor(actor), part) => :not_able(actor, part)
+    :choose(actor, _) if @career_of(actor) is not :working => :resigned(actor)
+    :choose(_, part) if not @is_still_to_come(part) => :no_scene_left(part)
+    :choose(actor, part) if @choice_for(part) == actor => :already_chosen(actor, part)
     :eat if @player.place is not :inn => :not_at_inn
     :volunteer(scene) if not scene.parts.has(:hero) => :no_hero(scene)
     :volunteer(scene) if @player.place != scene.stage => :not_on_stage(scene)
@@ -180,6 +209,7 @@ pub fn World.act(edit self, action: Action) {
     }
     :dismiss(actor) => @player.holds[Int(actor)].is_friend = false
     :distract(actor) => @player.holds[Int(actor)].distracted_until = @now + distraction_turns
+    :choose(actor, part) => @choose(actor, part)
     :eat => @player.pies = pies_per_lunch
     :volunteer(scene) => @player.volunteered_for = scene
   }
@@ -204,12 +234,13 @@ pub spec fn is_done(action: Action, world: World) -> Bool {
     :befriend(actor) => world.hold_on(actor).is_friend
     :dismiss(actor) => not world.hold_on(actor).is_friend
     :distract(actor) => world.is_distracted(actor)
+    :choose(actor, part) => world.choice_for(part) == actor
     :eat => world.player.pies == pies_per_lunch
     :volunteer(scene) => world.player.volunteered_for == scene
   }
 }
 
-// Whether you and your holds show this one action, and nothing else.
+// Whether you, your holds and your choices show this one action, and nothing else.
 pub spec fn is_all_you_did(action: Action, before: World, after: World) -> Bool {
   was = before.player
   place = if action is :walk(goal) { goal } else { was.place }
@@ -225,6 +256,14 @@ pub spec fn is_all_you_did(action: Action, before: World, after: World) -> Bool 
     and after.player.volunteered_for == offer
     and after.player.pies == pies
     and every actor: Actor { is_held_as_you_chose(action, actor, before, after) }
+    and every part: Part { after.choice_for(part) == choice_after(action, part, before) }
+}
+
+// A choice lasts until you choose someone else for the part, or another part for them.
+spec fn choice_after(action: Action, part: Part, before: World) -> Actor? {
+  was = before.choice_for(part)
+  :choose(actor, chosen_part) = action else return was
+  if chosen_part == part { actor } else if was == actor { none } else { was }
 }
 
 spec fn is_held_as_you_chose(action: Action, actor: Actor, before: World, after: World) -> Bool {
@@ -245,6 +284,11 @@ fn World.walk(edit self, place: Place) {
 
   @places = places
   @player.place = place
+}
+
+fn World.choose(edit self, actor: Actor, part: Part) {
+  if @player.choices.find(actor) is some(earlier) { @player.choices[earlier] = none }
+  @player.choices[Int(part)] = actor
 }
 
 pub fn World.resign(edit self, actor: Actor) {

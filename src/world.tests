@@ -58,3 +58,11 @@ test "you can't act at a distance, or undo what you haven't done" {
   expect world.refusal(:put_down(:ostrich)) == :not_carried(:ostrich)
   expect world.refusal(:dismiss(:ostrich)) == :not_friend(:ostrich)
 }
+
+test "a choice lasts until you choose someone else for the part, or another part for them" {
+  var world = after([:choose(:squire, :hero), :choose(:ostrich, :lady), :carry(:squire)])
+  expect world.choice_for(:hero) == :squire and world.choice_for(:lady) == :ostrich
+  world.act(:choose(:squire, :lady))
+  expect world.choice_for(:lady) == :squire
+  expect Part.all.filter(part => world.choice_for(part) is not none) == [:lady]
+}
