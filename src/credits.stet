@@ -85,6 +85,7 @@ pub fn roll(epic: Epic, edit page: Page) {
 
   dropped = Scene.all.filter(scene => epic.record.get(Int(scene)) is some(:short(_)))
   deeds = epic.world.player.deeds
+  chosen = Actor.all.filter(actor => Part.all.any(part => deeds.has(:choose(actor, part))))
   page.block(lines)
   page.block(
     [
@@ -93,6 +94,7 @@ pub fn roll(epic: Epic, edit page: Page) {
       entry("You befriended", titles(Actor.all.filter(actor => deeds.has(:befriend(actor))))),
       entry("You distracted", titles(Actor.all.filter(actor => deeds.has(:distract(actor))))),
       entry("You carried", titles(Actor.all.filter(actor => deeds.has(:carry(actor))))),
+      entry("You cast", titles(chosen)),
       entry("Fell off", "you"),
     ].flat_map(rows => rows)
   )

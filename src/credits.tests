@@ -84,6 +84,18 @@ test "each kind of meddling has its own line, which still lists those you let go
   expect entries.get("Fell off") == "you"
 }
 
+test "everyone that you ever chose is credited once, after those you carried" {
+  entries = printed(plays.finished([
+    :choose(:squire, :hero),
+    :choose(:ostrich, :hero),
+    :choose(:ostrich, :steed),
+    :carry(:squire),
+  ]))
+  expect entries.get("You cast") == "the ostrich and the squire"
+  expect entries.keys().last_items(3) == ["You carried", "You cast", "Fell off"]
+  expect printed(plays.finished([])).get("You cast") is none
+}
+
 test "the credits list exactly whom you befriended, distracted and carried" (seed: u32) {
   var taken = List<Action>()
   entries = printed(plays.play_at_random(seed, (_, action, _) => taken.push(action)))

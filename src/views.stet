@@ -66,8 +66,13 @@ pub fn examine(epic: Epic, actor: Actor, edit page: Page) {
 }
 
 pub fn lineup(epic: Epic, part: Part, edit page: Page) {
-  line = plot.talent_for(part)
-  page.say("In line for {part.title}: {listing(line.map(actor => introduce(epic, actor)))}.")
+  choice = epic.world.choice_for(part)
+  line = plot.talent_for(part).sorted_by(actor => choice != actor)
+  var sentences: List<Text> = [
+    "In line for {part.title}: {listing(line.map(actor => introduce(epic, actor)))}.",
+  ]
+  if choice is some(actor) { sentences.push("Your choice is {actor.title()}.") }
+  page.say_all(sentences)
 }
 
 pub fn inventory(epic: Epic, edit page: Page) {
@@ -78,6 +83,11 @@ pub fn inventory(epic: Epic, edit page: Page) {
     if carried.is_empty() { "Your arms are empty." } else { "You are carrying {titles(carried)}." }
   )
   if not friends.is_empty() { sentences.push("You are friends with {titles(friends)}.") }
+  choices = Part.all.filter_map(part => {
+    Role { part, performer: :actor(try epic.world.choice_for(part)) }
+  })
+
+  if not choices.is_empty() { sentences.push("You have cast {billing(choices)}.") }
   page.say_all(sentences)
 }
 

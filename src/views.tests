@@ -114,3 +114,20 @@ test "nobody is shown as cast, held or resigned unless they are" (seed: u32) {
     }
   })
 }
+
+test "your choice heads the line for their part, and no other" {
+  epic = plays.after([:walk(:pond), :carry(:goose), :choose(:goose, :blade)])
+  expect shown((edit page) => lineup(epic, :blade, edit page)).unwrapped()
+    == "In line for the Blade of Destiny: the goose (in your arms), the sword, the baguette, "
+      + "the mop and the hedgehog. Your choice is the goose."
+  expect shown((edit page) => lineup(epic, :lady, edit page)).unwrapped()
+    == "In line for the Lady of the Lake: the naiad, the ostrich (cast as the Hero), "
+      + "the goose (in your arms), the mop, the squire and the bucket."
+}
+
+test "the inventory ends with your choices, in the order of the parts" {
+  epic = plays.after([:choose(:ostrich, :captive), :choose(:squire, :hero), :befriend(:ostrich)])
+  expect shown((edit page) => inventory(epic, edit page)).unwrapped()
+    == "You have 0 pies. Your arms are empty. You are friends with the ostrich. "
+      + "You have cast the squire as the Hero and the ostrich as the Fair Captive."
+}
