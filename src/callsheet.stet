@@ -63,8 +63,42 @@ spec fn rank(part: Part, performer: Performer) -> Int {
   plot.talent_for(part).find(actor) else plot.talent_for(part).size
 }
 
+// Whether the performer is the one that you want in this part: you if you've offered, and otherwise
+// your choice.
+spec fn is_wanted(world: World, scene: Scene, part: Part, performer: Performer) -> Bool {
+  if may_play(world, scene, part, :you) { return performer is :you }
+  performer is :actor(actor) and world.choice_for(part) == actor
+}
+
+// Whether two casts grant the same of your wishes for the roles before this one.
+spec fn grant_alike(
+  world: World,
+  scene: Scene,
+  role: Int,
+  cast: [Performer],
+  other: [Performer],
+) -> Bool {
+  role <= cast.size and cast.size == scene.parts.size == other.size and every earlier in 0..role {
+    is_wanted(world, scene, scene.parts[earlier], cast[earlier])
+      == is_wanted(world, scene, scene.parts[earlier], other[earlier])
+  }
+}
+
+// Of the wishes that only one of two casts grants, `cast` grants the highest billed. If they grant
+// the same wishes, it ranks as high.
+pub spec fn is_best(world: World, scene: Scene, cast: [Performer], other: [Performer]) -> Bool {
+  cast.size == scene.parts.size == other.size
+    and every role, part in scene.parts {
+      if grant_alike(world, scene, role, cast, other)
+          and is_wanted(world, scene, part, other[role]) {
+        is_wanted(world, scene, part, cast[role])
+      }
+    }
+    and if grant_alike(world, scene, cast.size, cast, other) { ranks_as_high(scene, cast, other) }
+}
+
 // At the first role where two casts of this scene differ, `cast` has the better performer.
-pub spec fn is_best(scene: Scene, cast: [Performer], other: [Performer]) -> Bool {
+spec fn ranks_as_high(scene: Scene, cast: [Performer], other: [Performer]) -> Bool {
   cast.size == scene.parts.size == other.size and every role in 0..cast.size {
     if casting.agree_before(role, cast, other) {
       rank(scene.parts[role], cast[role]) <= rank(scene.parts[role], other[role])
@@ -80,7 +114,7 @@ pub spec fn is_right_call(world: World, scene: Scene, call: [Performer]) -> Bool
     }
     and every other: List<Performer> {
       if is_fair(world, scene, other) {
-        is_fair(world, scene, call) and is_best(scene, call, other)
+        is_fair(world, scene, call) and is_best(world, scene, call, other)
       }
     }
 }
@@ -111,13 +145,14 @@ pub spec fn is_true_excuse(world: World, scene: Scene, shortage: Shortage) -> Bo
 pub fn cast_scene(world: World, scene: Scene) -> Casting {
   claim if result is :cast(cast) { is_fair(world, scene, cast) }
   claim every other: List<Performer> {
-    if is_fair(world, scene, other) { result is :cast(cast) and is_best(scene, cast, other) }
+    if is_fair(world, scene, other) { result is :cast(cast) and is_best(world, scene, cast, other) }
   }
 
   claim if result is :short(shortage) { is_true_excuse(world, scene, shortage) }
 
   shortlists = scene.parts.map(part => shortlist(world, scene, part))
-  if casting.best_cast(shortlists) is some(cast) { return :cast(cast) }
+  favorites = scene.parts.map(part => favorite(world, scene, part))
+  if casting.favored_cast(shortlists, favorites) is some(cast) { return :cast(cast) }
   role = shortlists.find_where(performers => performers.is_empty()) else return :short(:too_few)
   :short(:nobody_for(scene.parts[role]))
 }
@@ -180,6 +215,19 @@ pub fn called(world: World, scene: Scene) -> List<Performer> {
   standbys
 }
 
+fn has_offered(world: World, scene: Scene, part: Part) -> Bool {
+  part is :hero and world.player.volunteered_for == scene and world.player.place == scene.stage
+}
+
+// Returns who has first call on the part, if anyone has. You come before your own choice.
+fn favorite(world: World, scene: Scene, part: Part) -> Performer? {
+  claim every performer: Performer {
+    (result == performer) == is_wanted(world, scene, part, performer)
+  }
+
+  if has_offered(world, scene, part) { :you } else { :actor(try world.choice_for(part)) }
+}
+
 // Returns everyone who could play the part by the time that the curtain rises, best first.
 fn shortlist(world: World, scene: Scene, part: Part) -> List<Performer> {
   claim every performer: Performer {
@@ -191,9 +239,7 @@ fn shortlist(world: World, scene: Scene, part: Part) -> List<Performer> {
   }
 
   var performers = List<Performer>()
-  if part is :hero and world.player.volunteered_for == scene and world.player.place == scene.stage {
-    performers.push(:you)
-  }
+  if has_offered(world, scene, part) { performers.push(:you) }
 
   turns_left = clock.curtain(scene) - world.now
   for actor in plot.talent_for(part) {

@@ -38,3 +38,14 @@ test "a scene can be short of one part, or just of bodies" {
   expect race_after([:wait, :carry(:ostrich), :distract(:squire)]) == :short(:nobody_for(:hero))
   expect race_after([:wait, :wait, :carry(:ostrich)]) == :short(:too_few)
 }
+
+test "your choice gets their part, unless you play it yourself" {
+  expect race_after([:choose(:ostrich, :steed)]) == cast_of([:squire, :ostrich])
+  expect race_after([:choose(:squire, :hero)]) == cast_of([:squire, :ostrich])
+  expect race_after([:choose(:squire, :hero), :volunteer(:race)]) == :cast([:you, :actor(:ostrich)])
+}
+
+test "your choice doesn't play until they're free" {
+  hold = each(Action.carry(:squire), Action.distract(:squire))
+  expect race_after([hold, :choose(:squire, :hero)]) == cast_of([:ostrich, :troll])
+}

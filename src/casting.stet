@@ -73,6 +73,67 @@ fn complete(shortlists: [List<Performer>], chosen: [Performer]) -> List<Performe
   none
 }
 
+// Whether each role in this range goes to its favorite in both casts, or in neither.
+spec fn favor_alike(
+  favorites: [Performer?],
+  from: Int,
+  to: Int,
+  cast: [Performer],
+  other: [Performer],
+) -> Bool {
+  0 <= from <= to <= cast.size
+    and favorites.size == cast.size == other.size
+    and every role in from..to {
+      (favorites[role] == cast[role]) == (favorites[role] == other[role])
+    }
+}
+
+// From this role on, `cast` has the first favorite that only one of the casts has. If there's no
+// such favorite, it's as good by the shortlists.
+spec fn is_as_favored(
+  shortlists: [List<Performer>],
+  favorites: [Performer?],
+  from: Int,
+  cast: [Performer],
+  other: [Performer],
+) -> Bool {
+  0 <= from <= cast.size
+    and favorites.size == cast.size == other.size
+    and every role in from..cast.size {
+      if favor_alike(favorites, from, role, cast, other) and favorites[role] == other[role] {
+        favorites[role] == cast[role]
+      }
+    }
+    and if favor_alike(favorites, from, cast.size, cast, other) {
+      is_as_good(shortlists, cast, other)
+    }
+}
+
+// Gives each role from this one on to its favorite, if they're on its shortlist and that leaves the
+// rest possible to fill. The other roles are filled as `best_cast` fills them.
+pub fn favored_cast(
+  shortlists: [List<Performer>],
+  favorites: [Performer?],
+  role: Size = 0,
+) -> List<Performer>? {
+  proved require role <= shortlists.size == favorites.size
+  claim if result is some(cast) { is_cast(shortlists, cast) }
+  claim every other: List<Performer> {
+    if is_cast(shortlists, other) {
+      result is some(cast) and is_as_favored(shortlists, favorites, role, cast, other)
+    }
+  }
+
+  if role == shortlists.size { return best_cast(shortlists) }
+  if favorites[role] is some(favorite) and shortlists[role].has(favorite) {
+    var promised = copy shortlists
+    promised[role] = [favorite]
+    if favored_cast(promised, favorites, role + 1) is some(cast) { return cast }
+  }
+
+  favored_cast(shortlists, favorites, role + 1)
+}
+
 // Like `is_cast`, except that a role may be vacant, and that the later roles may be still to
 // choose.
 spec fn is_partial_cast(shortlists: [List<Performer>], seats: [Performer?]) -> Bool {

@@ -1,6 +1,7 @@
 const ostrich = Performer.actor(:ostrich)
 const goat = Performer.actor(:goat)
 const goose = Performer.actor(:goose)
+const cook = Performer.actor(:cook)
 
 test "top billing gets the first pick" {
   expect best_cast([[ostrich, goose], [ostrich, goat]]) == [ostrich, goat]
@@ -14,6 +15,21 @@ test "the star takes a lesser role if nobody else can" {
 test "there's no cast if a role has nobody, or two roles have the same somebody" {
   expect best_cast([[ostrich], []]) is none
   expect best_cast([[ostrich], [ostrich]]) is none
+}
+
+test "a favorite gets their role, even if a higher one wants them" {
+  expect favored_cast([[goose, goat], [ostrich, goose]], [none, goose]) == [goat, goose]
+}
+
+test "a favorite who's needed elsewhere, or isn't on the shortlist, is cast like anyone else" {
+  expect favored_cast([[goose], [ostrich, goose]], [none, goose]) == [goose, ostrich]
+  expect favored_cast([[ostrich, goat], [goose, goat]], [goose, none]) == [ostrich, goose]
+  expect favored_cast([[goose], [goose]], [none, goose]) is none
+}
+
+test "if only one favorite can be spared, it's the one with the higher billing" {
+  shortlists: List<List<Performer>> = [[goat, goose], [ostrich, goat], [cook, goose]]
+  expect favored_cast(shortlists, [none, goat, goose]) == [goose, goat, cook]
 }
 
 test "a scene that's short has as many roles filled as can be, and top billing wins a tie" {

@@ -211,6 +211,57 @@ test "casting someone takes a turn" {
   ]
 }
 
+test "you can marry the hedgehog to the turnip" {
+  (_, answer) = play([
+    "go wood",
+    "cast hedgehog as hero",
+    "go market",
+    "Cast the turnip as the Fair Captive.",
+    "quit",
+  ])
+  expect answer.contains("The hedgehog and the turnip were wed")
+  expect answer.contains("The hedgehog the Hero (II, III, V, VI, VII, VIII, IX)")
+  expect answer.contains("The turnip the Fair Captive (IV, VIII, IX)")
+  expect answer.contains("You cast the hedgehog and the turnip Fell off you")
+}
+
+test "you hear of the recasts that your choices cause, and you come before them" {
+  var lines: List<Str> = ["cast ostrich as steed"]
+  expect paragraphs(lines)[1]
+    == "The narrator's pencil scratches: the Hero passes from the ostrich to the squire and "
+      + "the Noble Steed passes from the goat to the ostrich."
+
+  lines.append(["cast squire as hero", "perform"])
+  answer = play(lines).1
+  expect answer.contains("the Hero passes from the squire to you.")
+  expect answer.contains("That went exactly as written.")
+  expect answer.contains("The Prophecy, with the squire as the Hero")
+
+  lines.append(["go wood", "cast hedgehog as hero", "cast hedgehog as blade"])
+  expect play(lines).1.contains("the Hero passes from the hedgehog to the ostrich.")
+  expect play(lines + ["quit"]).1.contains("You cast the ostrich, the squire and the hedgehog")
+}
+
+test "a choice is only taken for another part while the scene needs them there" {
+  lines: List<Str> = [
+    "distract squire",
+    "cast squire as lady",
+    "carry ostrich",
+    "carry goose",
+    "distract cook",
+    "go wood",
+    "distract goat",
+    "cast hedgehog as blade",
+  ]
+  expect play(lines).1.contains(
+    "with the hedgehog as the Hero, the squire as the Lady of the Lake and the sword as the Blade"
+  )
+  expect paragraphs(lines + ["nap"]).has(
+    "The narrator's pencil scratches: the Hero passes from the hedgehog to the cook and "
+      + "the Blade of Destiny passes from the sword to the hedgehog."
+  )
+}
+
 // Expects the line to get this reply after those before it, and to change nothing.
 fn expect_refused(setup: List<Str>, line: Str, reply: Str) {
   expect paragraphs(setup + [line])[0] == reply

@@ -287,7 +287,7 @@ spec fn is_settled_fairly(world: World, scene: Scene, outcome: Casting) -> Bool 
     :cast(cast) => callsheet.is_fair(world, scene, cast)
       and every performer in cast { place_of(world, performer) == scene.stage }
       and every other: List<Performer> {
-        if callsheet.is_fair(world, scene, other) { callsheet.is_best(scene, cast, other) }
+        if callsheet.is_fair(world, scene, other) { callsheet.is_best(world, scene, cast, other) }
       }
     :short(shortage) => callsheet.is_true_excuse(world, scene, shortage)
       and every other: List<Performer> { not callsheet.is_fair(world, scene, other) }
