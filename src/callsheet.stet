@@ -202,7 +202,8 @@ pub fn called(world: World, scene: Scene) -> List<Performer> {
   }
 
   shortlists = scene.parts.map(part => shortlist(world, scene, part))
-  seats = casting.fullest_cast(shortlists)
+  favorites = scene.parts.map(part => favorite(world, scene, part))
+  seats = casting.fullest_cast(shortlists, favorites)
   standbys = seats.filter_map(seat => seat)
   prove every performer: Performer { standbys.has(performer) == seats.has(performer) }
   prove every hope: List<Performer> {

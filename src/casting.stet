@@ -161,16 +161,21 @@ spec fn begins_with(seats: [Performer?], chosen: [Performer?]) -> Bool {
 }
 
 // Fills as many of the roles as can be filled at once, with none for each of the rest. Of the ways
-// to do that, it takes the best in order of billing.
-pub fn fullest_cast(shortlists: [List<Performer>]) -> List<Performer?> {
+// to do that, it takes those that seat the favorites, and then the best, both in order of billing.
+pub fn fullest_cast(shortlists: [List<Performer>], favorites: [Performer?]) -> List<Performer?> {
+  proved require favorites.size == shortlists.size
   claim is_fullest(shortlists, result)
 
-  fill(shortlists, [])
+  fill(shortlists, favorites, [])
 }
 
 // Returns the fullest cast that begins with those already chosen.
-fn fill(shortlists: [List<Performer>], chosen: [Performer?]) -> List<Performer?> {
-  proved require is_partial_cast(shortlists, chosen)
+fn fill(
+  shortlists: [List<Performer>],
+  favorites: [Performer?],
+  chosen: [Performer?],
+) -> List<Performer?> {
+  proved require favorites.size == shortlists.size and is_partial_cast(shortlists, chosen)
   claim result.size == shortlists.size and is_partial_cast(shortlists, result)
   claim every other: List<Performer?> {
     if other.size == shortlists.size
@@ -183,8 +188,8 @@ fn fill(shortlists: [List<Performer>], chosen: [Performer?]) -> List<Performer?>
   role = chosen.size
   if role == shortlists.size { return copy chosen }
 
-  // The choices go from worst to best, so that a tie goes to the better performer.
-  var fullest = fill(shortlists, chosen + [none])
+  // The candidates go from worst to best, so that a tie goes to the better performer.
+  var fullest = fill(shortlists, favorites, chosen + [none])
   for at, candidate in reverse shortlists[role] {
     invariant every other: List<Performer?> {
       if other.size == shortlists.size
@@ -196,11 +201,25 @@ fn fill(shortlists: [List<Performer>], chosen: [Performer?]) -> List<Performer?>
     }
 
     if chosen.has(candidate) { continue }
-    cast = fill(shortlists, chosen + [candidate])
-    if cast.count(seat => seat is none) <= fullest.count(seat => seat is none) { fullest = cast }
+    cast = fill(shortlists, favorites, chosen + [candidate])
+    if covers_as_well(favorites, cast, fullest) { fullest = cast }
   }
 
   fullest
+}
+
+// Fewer vacancies come first, and then the first favorite whom only one of the two has seated.
+fn covers_as_well(favorites: [Performer?], seats: [Performer?], other: [Performer?]) -> Bool {
+  vacant = seats.count(seat => seat is none)
+  other_vacant = other.count(seat => seat is none)
+  if vacant != other_vacant { return vacant < other_vacant }
+  for role, favorite in favorites {
+    if favorite is none { continue }
+    is_seated = seats[role] == favorite
+    if is_seated != (other[role] == favorite) { return is_seated }
+  }
+
+  true
 }
 
 // Whether everyone in the cast is on their role's shortlist, or is a latecomer who is on none.

@@ -32,11 +32,22 @@ test "if only one favorite can be spared, it's the one with the higher billing" 
   expect favored_cast(shortlists, [none, goat, goose]) == [goose, goat, cook]
 }
 
+fn unfavored_seats(shortlists: [List<Performer>]) -> List<Performer?> {
+  fullest_cast(shortlists, List<Performer?>.filled(shortlists.size, none))
+}
+
 test "a scene that's short has as many roles filled as can be, and top billing wins a tie" {
-  expect fullest_cast([[], [ostrich, goose], [ostrich]]) == [none, goose, ostrich]
-  expect fullest_cast([[ostrich, goose], [], [ostrich, goat]]) == [ostrich, none, goat]
-  expect fullest_cast([[ostrich], [ostrich]]) == [ostrich, none]
-  expect fullest_cast([[], []]) == [none, none]
+  expect unfavored_seats([[], [ostrich, goose], [ostrich]]) == [none, goose, ostrich]
+  expect unfavored_seats([[ostrich, goose], [], [ostrich, goat]]) == [ostrich, none, goat]
+  expect unfavored_seats([[ostrich], [ostrich]]) == [ostrich, none]
+  expect unfavored_seats([[], []]) == [none, none]
+}
+
+test "stand-bys favor the favorites, but not if a part would go uncovered" {
+  expect fullest_cast([[], [ostrich, goose]], [none, goose]) == [none, goose]
+  expect fullest_cast([[goose], [goose]], [none, goose]) == [none, goose]
+  expect fullest_cast([[goose], [ostrich, goose], []], [none, goose, none])
+    == [goose, ostrich, none]
 }
 
 type Player = ostrich | goat | goose | cook | mop
@@ -49,12 +60,15 @@ fn performer_for(player: Player) -> Performer {
 
 test "whoever comes free late, the best cast needs only them and the stand-bys" (
   players: Shortlists,
+  wishes: [Player?; 4],
 ) {
   shortlists = players.map(list => list.map(player => performer_for(player)))
+  favorites = wishes[..players.size].map(wish => wish.map(player => performer_for(player)))
   for choice in 0..32 {
     late = Player.all.filter(player => (choice >> Int(player)) % 2 == 1).map(p => performer_for(p))
-    standbys = fullest_cast(shortlists.map(list => list.filter(other => not late.has(other))))
+    in_time = shortlists.map(list => list.filter(other => not late.has(other)))
+    standbys = fullest_cast(in_time, favorites)
     on_stage = shortlists.map(list => list.filter(other => late.has(other) or standbys.has(other)))
-    expect best_cast(on_stage) == best_cast(shortlists)
+    expect favored_cast(on_stage, favorites) == favored_cast(shortlists, favorites)
   }
 }

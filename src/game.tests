@@ -262,6 +262,30 @@ test "a choice is only taken for another part while the scene needs them there" 
   )
 }
 
+test "your choice stands by for a scene that's short, and plays when it's back on" {
+  lines: List<Str> = [
+    "go bridge",
+    "carry bucket",
+    "go wood",
+    "carry hedgehog",
+    "go tower",
+    "carry owl",
+    "go cave",
+    "cast scarecrow as captive",
+    "go market",
+    "carry turnip",
+    "go castle",
+    "distract crown",
+    "nap",
+    "nap",
+  ]
+  expect paragraphs(lines).has("Enter the dragon and a stagehand with the scarecrow.")
+  expect paragraphs(lines).has(
+    "Scene IV is back on, with the dragon as the Dread Beast, the scarecrow as the Fair Captive "
+      + "and the crown as the Diadem of Ages."
+  )
+}
+
 // Expects the line to get this reply after those before it, and to change nothing.
 fn expect_refused(setup: List<Str>, line: Str, reply: Str) {
   expect paragraphs(setup + [line])[0] == reply
