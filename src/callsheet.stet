@@ -3,7 +3,7 @@ import ./casting
 import ./clock
 import ./map { distance }
 import ./plot { Part, Scene }
-import ./troupe { Performer }
+import ./troupe { Actor, Performer }
 import ./world { World }
 
 // A cast has a performer for each of the scene's parts, in the same order.
@@ -26,10 +26,17 @@ pub spec fn may_play(world: World, scene: Scene, part: Part, performer: Performe
   plot.is_able(performer, part) and match performer {
     :you => world.player.volunteered_for == scene and world.player.place == scene.stage
     :actor(actor) => not world.hold_on(actor).is_carried
-      and not world.hold_on(actor).is_friend
+      and friendship_allows(world, scene, part, actor)
       and world.career_of(actor) is :working
       and world.hold_on(actor).distracted_until <= world.now
       and world.now + distance(world.place_of(actor), scene.stage) <= clock.curtain(scene)
+  }
+}
+
+// A friend only plays the part that you chose for them, and only if they're at the stage already.
+spec fn friendship_allows(world: World, scene: Scene, part: Part, actor: Actor) -> Bool {
+  if world.hold_on(actor).is_friend {
+    world.choice_for(part) == actor and world.place_of(actor) == scene.stage
   }
 }
 
@@ -45,7 +52,8 @@ pub spec fn may_yet_play(world: World, scene: Scene, part: Part, performer: Perf
   hold = world.hold_on(actor)
   sets_out = max(world.now, hold.distracted_until)
   plot.is_able(performer, part)
-    and not (hold.is_carried or hold.is_friend)
+    and not hold.is_carried
+    and friendship_allows(world, scene, part, actor)
     and world.career_of(actor) is :working
     and sets_out + distance(world.place_of(actor), scene.stage) <= clock.curtain(scene)
 }
@@ -172,11 +180,9 @@ fn hopefuls(world: World, scene: Scene, part: Part) -> List<Performer> {
 
   var performers = shortlist(world, scene, part)
   for actor in plot.talent_for(part) {
-    hold = world.hold_on(actor)
-    is_only_distracted = world.is_distracted(actor) and not (hold.is_carried or hold.is_friend)
-    turns_left = clock.curtain(scene) - hold.distracted_until
+    turns_left = clock.curtain(scene) - world.hold_on(actor).distracted_until
     is_near = distance(world.place_of(actor), scene.stage) <= turns_left
-    if is_only_distracted and world.career_of(actor) is :working and is_near {
+    if is_available(world, scene, part, actor) and world.is_distracted(actor) and is_near {
       performers.push(:actor(actor))
     }
   }
@@ -229,6 +235,13 @@ fn favorite(world: World, scene: Scene, part: Part) -> Performer? {
   if has_offered(world, scene, part) { :you } else { :actor(try world.choice_for(part)) }
 }
 
+// Whether the actor could take the part, given time to travel and to get over any distraction.
+fn is_available(world: World, scene: Scene, part: Part, actor: Actor) -> Bool {
+  hold = world.hold_on(actor)
+  if hold.is_carried or world.career_of(actor) is not :working { return false }
+  not hold.is_friend or (world.choice_for(part) == actor and world.place_of(actor) == scene.stage)
+}
+
 // Returns everyone who could play the part by the time that the curtain rises, best first.
 fn shortlist(world: World, scene: Scene, part: Part) -> List<Performer> {
   claim every performer: Performer {
@@ -245,7 +258,7 @@ fn shortlist(world: World, scene: Scene, part: Part) -> List<Performer> {
   turns_left = clock.curtain(scene) - world.now
   for actor in plot.talent_for(part) {
     is_near = distance(world.place_of(actor), scene.stage) <= turns_left
-    if world.is_free(actor) and world.career_of(actor) is :working and is_near {
+    if is_available(world, scene, part, actor) and not world.is_distracted(actor) and is_near {
       performers.push(:actor(actor))
     }
   }

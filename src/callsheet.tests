@@ -49,3 +49,14 @@ test "your choice doesn't play until they're free" {
   hold = each(Action.carry(:squire), Action.distract(:squire))
   expect race_after([hold, :choose(:squire, :hero)]) == cast_of([:ostrich, :troll])
 }
+
+test "a friend plays the part that you chose for them, and no other even to save the scene" {
+  expect race_after([:befriend(:squire), :choose(:squire, :hero)]) == cast_of([:squire, :ostrich])
+  expect race_after([:befriend(:squire), :choose(:squire, :steed), :carry(:ostrich)])
+    == :short(:nobody_for(:hero))
+}
+
+test "a friend who's carried, distracted or away from the stage doesn't play" {
+  hindrance = each(Action.carry(:squire), Action.distract(:squire), Action.walk(:inn))
+  expect race_after([:befriend(:squire), :choose(:squire, :steed), hindrance]) == :short(:too_few)
+}

@@ -286,6 +286,56 @@ test "your choice stands by for a scene that's short, and plays when it's back o
   )
 }
 
+test "a friend has their part while you keep them at the stage" {
+  var lines: List<Str> = ["befriend squire"]
+  expect play(lines).1.contains("(The squire will follow you, and refuse all roles.)")
+  lines.push("cast squire as hero")
+  expect play(lines + ["look"]).1.contains("the squire (your friend, cast as the Hero)")
+
+  lines.push("nap")
+  expect play(lines).1.contains("The squire mounted the ostrich")
+  expect play(lines).1.contains("The Prophecy, with the ostrich as the Hero")
+  lines.push("go wood")
+  expect play(lines).1.contains("the Hero passes from the ostrich to the squire.")
+  lines.push("go pond")
+  expect play(lines).1.contains("the Hero passes from the squire to the ostrich.")
+  expect play(lines).1.contains("You see the squire (your friend), the naiad")
+
+  lines.append(["go wood", "nap", "go pond", "cast squire as lady", "nap", "quit"])
+  expect play(lines).1.contains("The squire the Hero (I, II); the Lady of the Lake (III) The goat")
+}
+
+const sword_is_your_friend: List<Str> = [
+  "go pond",
+  "carry sword",
+  "cast sword as blade",
+  "befriend sword",
+]
+
+test "befriending your choice leaves them their part" {
+  expect play(sword_is_your_friend).1
+    .contains("(The sword will stay put, and refuse all other roles.)")
+  expect play(["cast squire as lady", "befriend squire"]).1
+    .contains("(The squire will follow you, and refuse all other roles.)")
+  expect play(["cast squire as lady", "cast ostrich as lady", "befriend squire"]).1
+    .contains("refuse all roles.)")
+}
+
+test "a friend who resigns stays your friend, and plays no more" {
+  lines = sword_is_your_friend + ["cast goose as hero", "nap", "drop sword", "nap"]
+  expect play(lines).1.contains("The sword resigns")
+  expect paragraphs(lines + ["look blade"])[0]
+    == "In line for the Blade of Destiny: the sword (your friend), the baguette, the mop, "
+      + "the goose and the hedgehog. Your choice is the sword."
+
+  (game, answer) = play(lines + ["carry sword", "go cave", "drop sword", "quit"])
+  expect game.epic.world.friends() == [:sword]
+  expect answer.contains("The sword the Blade of Destiny (III) The crown")
+
+  // You've held them, so they stay where you leave them.
+  expect play(lines + ["dismiss sword", "quit"]).0.epic.world.place_of(:sword) == :pond
+}
+
 // Expects the line to get this reply after those before it, and to change nothing.
 fn expect_refused(setup: List<Str>, line: Str, reply: Str) {
   expect paragraphs(setup + [line])[0] == reply

@@ -176,7 +176,8 @@ spec fn career_after(before: World, after: Epic, actor: Actor) -> Career {
   }
 
   match before.career_of(actor) {
-    :working => if has_resigned { :lunching } else { :working }
+    :working if not has_resigned => :working
+    :working => if hold.is_friend { :retired } else { :lunching }
     :lunching => if is_held { :retired } else { :lunching }
     :retired => :retired
   }
@@ -197,7 +198,12 @@ fn Epic.accept_resignations(edit self, scene: Scene) {
   claim @world.with_careers_of(old @world) == old @world
   claim every actor: Actor {
     has_resigned = @record[Int(scene)] is :cast(cast) and is_offended(scene, cast, actor)
-    @world.career_of(actor) == if has_resigned { :lunching } else { (old @world).career_of(actor) }
+    @world.career_of(actor)
+      == if has_resigned {
+        stage.career_on_resigning(@world, actor)
+      } else {
+        (old @world).career_of(actor)
+      }
   }
 
   claim every actor: Actor { @world.place_of(actor) == (old @world).place_of(actor) }
@@ -206,7 +212,11 @@ fn Epic.accept_resignations(edit self, scene: Scene) {
   for at, leaver in leavers {
     invariant every actor: Actor {
       @world.career_of(actor)
-        == if leavers[..at].has(actor) { :lunching } else { (old @world).career_of(actor) }
+        == if leavers[..at].has(actor) {
+          stage.career_on_resigning(@world, actor)
+        } else {
+          (old @world).career_of(actor)
+        }
     }
 
     @world.resign(leaver)

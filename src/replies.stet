@@ -114,7 +114,7 @@ pub fn done(epic: Epic, action: Action) -> Text? {
     :wait | :walk(_) => none
     :carry(actor) => banter.carried(actor)
     :put_down(actor) => "You put {actor.title()} down, more or less the right way up."
-    :befriend(actor) => "{banter.befriended(actor)} ({subject(actor)} {loyalty(actor)}.)"
+    :befriend(actor) => "{banter.befriended(actor)} ({subject(actor)} {loyalty(epic, actor)}.)"
     :dismiss(actor) => "You and {actor.title()} agree to see other people."
     :distract(actor) => {
       until = clock.show(epic.world.hold_on(actor).distracted_until)
@@ -127,10 +127,11 @@ pub fn done(epic: Epic, action: Action) -> Text? {
   }
 }
 
-fn loyalty(actor: Actor) -> Str {
+fn loyalty(epic: Epic, actor: Actor) -> Text {
+  roles = if epic.world.is_chosen(actor) { "all other roles" } else { "all roles" }
   match actor.kind {
-    :creature => "will follow you, and refuse all roles"
-    :prop => "will stay put, and refuse all roles"
+    :creature => "will follow you, and refuse {roles}"
+    :prop => "will stay put, and refuse {roles}"
   }
 }
 

@@ -46,12 +46,21 @@ fn introduce(epic: Epic, actor: Actor) -> Text {
 fn occupation(epic: Epic, actor: Actor) -> Text? {
   hold = epic.world.hold_on(actor)
   if hold.is_carried { return "in your arms" }
-  if hold.is_friend { return "your friend" }
+  if hold.is_friend {
+    role = billed_as(epic, actor) else return "your friend"
+    return "your friend, {role}"
+  }
+
   if epic.world.is_distracted(actor) {
     return "distracted until {clock.show(hold.distracted_until)}"
   }
 
   if epic.world.career_of(actor) is not :working { return "resigned" }
+  billed_as(epic, actor)
+}
+
+// Returns none for an actor with no role in the next scene.
+fn billed_as(epic: Epic, actor: Actor) -> Text? {
   sheet = epic.call_sheet()
   role = try sheet.first_where(role => role.performer == :actor(actor))
   "cast as {role.part.title}"

@@ -106,10 +106,13 @@ pub fn World.career_of(self, actor: Actor) -> Career { @careers[Int(actor)] }
 
 pub fn World.choice_for(self, part: Part) -> Actor? { @player.choices[Int(part)] }
 
+pub fn World.is_chosen(self, actor: Actor) -> Bool { @player.choices.has(actor) }
+
 pub fn World.is_here(self, actor: Actor) -> Bool { @place_of(actor) == @player.place }
 
 pub fn World.is_distracted(self, actor: Actor) -> Bool { @now < @hold_on(actor).distracted_until }
 
+// Whether the narrator may move them. A friend isn't free to go anywhere, even to play their part.
 pub fn World.is_free(self, actor: Actor) -> Bool {
   hold = @hold_on(actor)
   not (hold.is_carried or hold.is_friend or @is_distracted(actor))
@@ -291,13 +294,19 @@ fn World.choose(edit self, actor: Actor, part: Part) {
   @player.choices[Int(part)] = actor
 }
 
+// A friend is held already, and so never sets off for lunch.
+pub spec fn career_on_resigning(world: World, actor: Actor) -> Career {
+  if world.hold_on(actor).is_friend { :retired } else { :lunching }
+}
+
 pub fn World.resign(edit self, actor: Actor) {
   claim @now == old @now and @places == old @places
   claim every other: Actor {
-    @career_of(other) == if other == actor { :lunching } else { (old self).career_of(other) }
+    @career_of(other)
+      == if other == actor { career_on_resigning(self, actor) } else { (old self).career_of(other) }
   }
 
-  @careers[Int(actor)] = :lunching
+  @careers[Int(actor)] = if @hold_on(actor).is_friend { :retired } else { :lunching }
 }
 
 pub spec fn career_next_turn(world: World, actor: Actor) -> Career {
