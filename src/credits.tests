@@ -96,7 +96,7 @@ test "everyone that you ever chose is credited once, after those you carried" {
   expect printed(plays.finished([])).get("You cast") is none
 }
 
-test "the credits list exactly whom you befriended, distracted and carried" (seed: u32) {
+test "the credits list exactly whom you befriended, distracted, carried and cast" (seed: u32) {
   var taken = List<Action>()
   entries = printed(plays.play_at_random(seed, (_, action, _) => taken.push(action)))
   for actor in Actor.all {
@@ -107,5 +107,8 @@ test "the credits list exactly whom you befriended, distracted and carried" (see
     ] {
       expect (entries.get(label) else "").contains(actor.title()) == taken.has(deed)
     }
+
+    expect (entries.get("You cast") else "").contains(actor.title())
+      == taken.any(deed => deed is :choose(chosen, _) and chosen == actor)
   }
 }

@@ -102,7 +102,9 @@ fn to_be_had(world: World, scene: Scene, part: Part) -> List<Performer> {
   var performers: List<Performer> = if has_offered and part is :hero { [:you] } else { [] }
   for actor in plot.talent_for(part) {
     hold = world.hold_on(actor)
-    if hold.is_carried or hold.is_friend or world.career_of(actor) is not :working { continue }
+    if hold.is_carried or world.career_of(actor) is not :working { continue }
+    if hold.is_friend and world.choice_for(part) != actor { continue }
+    if hold.is_friend and world.place_of(actor) != scene.stage { continue }
     arrival = max(world.now, hold.distracted_until) + distance(world.place_of(actor), scene.stage)
     if arrival <= clock.curtain(scene) { performers.push(:actor(actor)) }
   }
@@ -110,12 +112,19 @@ fn to_be_had(world: World, scene: Scene, part: Part) -> List<Performer> {
   performers
 }
 
-// Lists every cast that the shortlists allow, in order of merit, and returns the first.
-fn first_cast(shortlists: [List<Performer>]) -> List<Performer>? {
+// Lists every cast that the shortlists allow, in order of merit. Then it strikes out those that
+// don't have you, and those that don't have each of your choices, as long as any are left.
+fn first_cast(world: World, scene: Scene, shortlists: [List<Performer>]) -> List<Performer>? {
   var casts: List<List<Performer>> = [[]]
   for able in shortlists {
     casts =
       casts.flat_map(cast => able.filter(next => not cast.has(next)).map(next => cast + [next]))
+  }
+
+  if casts.any(cast => cast.has(:you)) { casts.retain(cast => cast.has(:you)) }
+  for role, part in scene.parts {
+    choice = Performer.actor(world.choice_for(part) else continue)
+    if casts.any(cast => cast[role] == choice) { casts.retain(cast => cast[role] == choice) }
   }
 
   casts.first()
@@ -134,7 +143,7 @@ fn expect_best_cast_plays(epic: Epic) {
   var later = copy epic
   while later.next_scene() == scene { later.take_turn(:wait) }
   shortlists = scene.parts.map(part => to_be_had(epic.world, scene, part))
-  expect_outcome(later.record[Int(scene)], first_cast(shortlists))
+  expect_outcome(later.record[Int(scene)], first_cast(epic.world, scene, shortlists))
 }
 
 test "if you stand by, the best cast to be had plays, even in a scene that's short now" (
@@ -177,21 +186,24 @@ fn kindnesses(world: World, scene: Scene) -> List<Action> {
 // all those who could have set out in time, at any point on the way.
 fn expect_best_cast_after_relenting(epic: Epic, edit rng: random.Rng) {
   scene = epic.next_scene() else return
-  var later = copy epic, in_time = List<Performer>()
+  var later = copy epic, in_time = List<Role>()
   while later.next_scene() == scene {
     action = rng.choice(kindnesses(later.world, scene) + [Action.wait]) else panic("you can wait")
     var world = copy later.world
     world.act(action)
-    for part in scene.parts { in_time.extend(to_be_had(world, scene, part)) }
+    for part in scene.parts {
+      in_time.append(to_be_had(world, scene, part).map(performer => Role { part, performer }))
+    }
+
     later.take_turn(action)
   }
 
   shortlists = scene.parts.map(part => {
     ranked = [Performer.you] + plot.talent_for(part).map(actor => Performer.actor(actor))
-    ranked.filter(performer => plot.is_able(performer, part) and in_time.has(performer))
+    ranked.filter(performer => in_time.has(Role { part, performer }))
   })
 
-  expect_outcome(later.record[Int(scene)], first_cast(shortlists))
+  expect_outcome(later.record[Int(scene)], first_cast(epic.world, scene, shortlists))
 }
 
 test "if you let someone go or turn up late, the best cast that could have been had plays" (

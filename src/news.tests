@@ -156,7 +156,7 @@ test "you hear of each resignation, and of no other" (seed: u32) {
     news = news_between(before, after)
     for actor in Actor.all {
       has_resigned =
-        before.world.career_of(actor) is :working and after.world.career_of(actor) is :lunching
+        before.world.career_of(actor) is :working and after.world.career_of(actor) is not :working
       expect news.contains("The {actor.name} resigns") == has_resigned
     }
   })

@@ -3,7 +3,7 @@ import random
 import ./callsheet
 import ./map { Direction }
 import ./narrator { Epic }
-import ./plot { Scene }
+import ./plot { Part, Scene }
 import ./troupe { Actor }
 import ./world { Action, World }
 
@@ -21,7 +21,10 @@ pub fn finished(actions: [Action]) -> Epic {
   epic
 }
 
-fn legal_actions(epic: Epic) -> List<Action> {
+// Some days are played with no CAST at all.
+fn is_day_for_casting(seed: u32) -> Bool { seed % 3 != 0 }
+
+fn legal_actions(epic: Epic, may_cast: Bool) -> List<Action> {
   var actions: List<Action> = [:wait, :eat]
   if epic.next_scene() is some(scene) {
     actions.append([:volunteer(scene), :walk(epic.world.player.place.toward(scene.stage))])
@@ -39,6 +42,9 @@ fn legal_actions(epic: Epic) -> List<Action> {
       :dismiss(actor),
       :distract(actor),
     ])
+    if may_cast {
+      actions.append(Part.all.map(part => Action.choose(actor, part)))
+    }
   }
 
   actions.retain(action => epic.world.refusal(action) is none)
@@ -50,7 +56,8 @@ pub fn play_at_random(seed: u32, check: fn(Epic, Action, Epic)) -> Epic {
   var epic = Epic.new(), rng = random.new(seed)
   while epic.next_scene() is not none {
     before = copy epic
-    action = rng.choice(legal_actions(epic)) else panic("you can always wait")
+    actions = legal_actions(epic, is_day_for_casting(seed))
+    action = rng.choice(actions) else panic("you can always wait")
     epic.take_turn(action)
     check(before, action, epic)
   }
@@ -75,14 +82,32 @@ fn heckle(world: World, scene: Scene) -> Action {
   :wait
 }
 
+// Whether the action makes a choice, befriends one, or gets a pie to befriend one with.
+fn courts_a_choice(world: World, action: Action) -> Bool {
+  match action {
+    :choose(actor, _) => not world.is_chosen(actor)
+    :befriend(actor) => world.is_chosen(actor)
+    :eat => world.player.pies == 0 and Actor.all.any(actor => world.is_chosen(actor))
+    else => false
+  }
+}
+
 // Plays a day as a heckler who sometimes acts at random, so that scenes are often short of players
-// and those who are held often come free. Shows each turn to `check`, as `play_at_random` does.
+// and those who are held often come free. Some are choices, and some of those are friends. Shows
+// each turn to `check`, as `play_at_random` does.
 pub fn sabotage_at_random(seed: u32, check: fn(Epic, Action, Epic)) -> Epic {
   var epic = Epic.new(), rng = random.new(seed)
   while epic.next_scene() is some(scene) {
     before = copy epic
-    any_action = rng.choice(legal_actions(epic)) else panic("you can always wait")
-    action = if rng.below(3) == 0 { any_action } else { heckle(epic.world, scene) }
+    actions = legal_actions(epic, is_day_for_casting(seed))
+    any_action = rng.choice(actions) else panic("you can always wait")
+    action = match rng.below(6) {
+      0 | 1 => any_action
+      2 => rng.choice(actions.filter(other => courts_a_choice(epic.world, other)))
+        else heckle(epic.world, scene)
+      else => heckle(epic.world, scene)
+    }
+
     epic.take_turn(action)
     check(before, action, epic)
   }

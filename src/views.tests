@@ -108,8 +108,11 @@ test "nobody is shown as cast, held or resigned unless they are" (seed: u32) {
       }
 
       for part in Part.all {
+        is_cast = epic.call_sheet().has(Role { part, performer: :actor(actor) })
         expect text.contains("{actor.title()} (cast as {part.title})")
-          == epic.call_sheet().has(Role { part, performer: :actor(actor) })
+          == (is_cast and not hold.is_friend)
+        expect text.contains("{actor.title()} (your friend, cast as {part.title})")
+          == (is_cast and hold.is_friend)
       }
     }
   })
