@@ -72,3 +72,33 @@ test "whoever comes free late, the best cast needs only them and the stand-bys" 
     expect favored_cast(on_stage, favorites) == favored_cast(shortlists, favorites)
   }
 }
+
+// A plain model of the stand-bys. It lists every way to seat them in order of merit, and strikes
+// out all but the fullest, and then those without each favorite, as long as any are left.
+fn first_seating(shortlists: [List<Performer>], favorites: [Performer?]) -> List<Performer?>? {
+  var seatings: List<List<Performer?>> = [[]]
+  for able in shortlists {
+    seatings = seatings.flat_map(seats => {
+      able.filter(next => not seats.has(next)).map(next => seats + [next]) + [seats + [none]]
+    })
+  }
+
+  fewest = seatings.map(seats => seats.count(seat => seat is none)).min()
+  seatings.retain(seats => seats.count(seat => seat is none) == fewest)
+  for role, favorite in favorites {
+    if favorite is not none and seatings.any(seats => seats[role] == favorite) {
+      seatings.retain(seats => seats[role] == favorite)
+    }
+  }
+
+  seatings.first()
+}
+
+test "the stand-bys are as full as can be, then favor the favorites, and then are the best" (
+  players: Shortlists,
+  wishes: [Player?; 4],
+) {
+  shortlists = players.map(list => list.map(player => performer_for(player)))
+  favorites = wishes[..players.size].map(wish => wish.map(player => performer_for(player)))
+  expect fullest_cast(shortlists, favorites) == first_seating(shortlists, favorites)
+}

@@ -182,13 +182,20 @@ fn kindnesses(world: World, scene: Scene) -> List<Action> {
   actions.filter(action => world.refusal(action) is none)
 }
 
+fn is_counted_on(world: World, scene: Scene, friend: Actor) -> Bool {
+  not world.is_distracted(friend)
+    and scene.parts.any(part => to_be_had(world, scene, part).has(:actor(friend)))
+}
+
 // Lets people go and turns up, at random, until the next curtain. Expects the best cast to play of
-// all those who could have set out in time, at any point on the way.
+// all those who could have set out in time, at any point on the way. If you dismiss a friend whom
+// the narrator was counting on for their part, that goes only from then on.
 fn expect_best_cast_after_relenting(epic: Epic, edit rng: random.Rng) {
   scene = epic.next_scene() else return
   var later = copy epic, in_time = List<Role>()
   while later.next_scene() == scene {
     action = rng.choice(kindnesses(later.world, scene) + [Action.wait]) else panic("you can wait")
+    if action is :dismiss(friend) and is_counted_on(later.world, scene, friend) { in_time.clear() }
     var world = copy later.world
     world.act(action)
     for part in scene.parts {
@@ -213,4 +220,86 @@ test "if you let someone go or turn up late, the best cast that could have been 
   _ = plays.sabotage_at_random(seed, (_, _, epic) => {
     expect_best_cast_after_relenting(epic, edit rng)
   })
+}
+
+test "on a day of casting, the best cast to be had plays whether you stand by or relent" (
+  seed: u32,
+) {
+  var rng = random.new(seed)
+  _ = plays.direct_at_random(seed, (_, _, epic) => {
+    expect_best_cast_plays(epic)
+    expect_best_cast_after_relenting(epic, edit rng)
+  })
+}
+
+test "a friend plays no part but the one that you chose, and is never moved to play it" (
+  seed: u32,
+) {
+  _ = plays.direct_at_random(seed, (before, action, after) => {
+    scene = before.next_scene() else panic("a turn was taken")
+    for friend in after.world.friends() {
+      place = after.world.place_of(friend)
+      expect place == before.world.place_of(friend) or action == :walk(place)
+      for role in after.casting_of(scene).roles(scene) {
+        if role.performer == :actor(friend) {
+          expect after.world.choice_for(role.part) == friend and place == scene.stage
+        }
+      }
+    }
+  })
+}
+
+test "nobody else stands by for a friend's part, in case you dismiss them and they're needed" {
+  var epic = plays.after([
+    :distract(:ostrich),
+    :choose(:ostrich, :steed),
+    :distract(:squire),
+    :walk(:pond),
+    :walk(:wood),
+    :distract(:goose),
+    :choose(:hedgehog, :hero),
+    :distract(:hedgehog),
+    :carry(:wizard),
+    :walk(:pond),
+    :choose(:sword, :blade),
+    :befriend(:sword),
+    :choose(:naiad, :lady),
+    :carry(:naiad),
+    :distract(:ostrich),
+    :walk(:racecourse),
+    :walk(:inn),
+    :eat,
+    :walk(:market),
+    :choose(:turnip, :diadem),
+    :walk(:castle),
+    :befriend(:naiad),
+    :befriend(:turnip),
+    :walk(:cave),
+    :walk(:bridge),
+    :choose(:troll, :keeper),
+    :befriend(:ostrich),
+    :walk(:market),
+    :walk(:inn),
+    :distract(:hedgehog),
+    :distract(:owl),
+    :choose(:owl, :mentor),
+    :distract(:squire),
+    :walk(:racecourse),
+    :walk(:bridge),
+    :walk(:cave),
+    :choose(:crown, :diadem),
+    :distract(:goose),
+    :distract(:cook),
+    :walk(:tower),
+    :distract(:scarecrow),
+    :wait,
+    :dismiss(:naiad),
+    :volunteer(:rescue),
+  ])
+  expect epic.casting_of(:rescue) == :short(:nobody_for(:captive))
+  expect callsheet.called(epic.world, :rescue).has(:actor(:ostrich))
+
+  // The goat is the better Steed, but it's too far away by now.
+  epic.take_turn(:dismiss(:ostrich))
+  expect epic.record.last() == :cast([:you, :actor(:ostrich), :actor(:mop)])
 }

@@ -115,6 +115,35 @@ pub fn sabotage_at_random(seed: u32, check: fn(Epic, Action, Epic)) -> Epic {
   epic
 }
 
+// Plays a day as someone who hurries to each stage to cast its scene, and to befriend and distract
+// those who could play in it. Shows each turn to `check`, as `play_at_random` does.
+pub fn direct_at_random(seed: u32, check: fn(Epic, Action, Epic)) -> Epic {
+  var epic = Epic.new(), rng = random.new(seed)
+  while epic.next_scene() is some(scene) {
+    before = copy epic
+    actions = legal_actions(epic, may_cast: true)
+    direction = rng.choice(actions.filter(action => is_direction(epic.world, scene, action)))
+    action = if rng.below(2) == 0 and direction is some(step) {
+      step
+    } else {
+      heckle(epic.world, scene)
+    }
+
+    epic.take_turn(action)
+    check(before, action, epic)
+  }
+
+  epic
+}
+
+fn is_direction(world: World, scene: Scene, action: Action) -> Bool {
+  match action {
+    :choose(actor, part) => scene.parts.has(part) and not world.is_chosen(actor)
+    :carry(actor) | :put_down(actor) => scene.parts.any(part => plot.is_able(:actor(actor), part))
+    else => courts_a_choice(world, action) and action is not :choose(_, _)
+  }
+}
+
 // Finds out whether the next scene would be played, by waiting for its curtain.
 pub fn is_played_if_you_wait(epic: Epic) -> Bool {
   var later = copy epic
