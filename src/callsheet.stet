@@ -114,6 +114,97 @@ spec fn ranks_as_high(scene: Scene, cast: [Performer], other: [Performer]) -> Bo
   }
 }
 
+// What you rely on, whichever cast is best: you're the Hero if you offered, a friend has no part
+// but the one that you chose, and no choice is passed over without cause.
+pub spec fn respects_you(world: World, scene: Scene, cast: [Performer]) -> Bool {
+  cast.size == scene.parts.size and every role, part in scene.parts {
+    (cast[role] is :you) == may_play(world, scene, part, :you)
+      and (if cast[role] is :actor(actor) and world.hold_on(actor).is_friend {
+        world.choice_for(part) == actor
+      })
+      and if world.choice_for(part) is some(choice) {
+        cast[role] == :actor(choice)
+          or cast[role] is :you
+          or would_cost(world, scene, cast, role, choice)
+      }
+  }
+}
+
+// Whether each fair cast with this actor in the role, if there's any, displaces you or one of your
+// higher-billed choices.
+spec fn would_cost(world: World, scene: Scene, cast: [Performer], role: Int, actor: Actor) -> Bool {
+  0 <= role < cast.size == scene.parts.size and every other: List<Performer> {
+    if is_fair(world, scene, other) and other[role] == :actor(actor) {
+      any higher in 0..role {
+        other[higher] != cast[higher] and match cast[higher] {
+          :you => true
+          :actor(choice) => world.choice_for(scene.parts[higher]) == choice
+        }
+      }
+    }
+  }
+}
+
+// Whether these performers include everyone whom you want in a part and who may play it.
+spec fn has_everyone_wanted(world: World, scene: Scene, performers: [Performer]) -> Bool {
+  every role in 0..scene.parts.size {
+    every performer: Performer {
+      part = scene.parts[role]
+      if is_wanted(world, scene, part, performer) and may_play(world, scene, part, performer) {
+        performers.has(performer)
+      }
+    }
+  }
+}
+
+// If someone you want were left out, putting them in would make a better cast.
+proof fn is_never_left_out(
+  world: World,
+  scene: Scene,
+  cast: [Performer],
+  role: Int,
+  wanted: Performer,
+) {
+  require is_fair(world, scene, cast) and 0 <= role < cast.size
+  require every other: List<Performer> {
+    if is_fair(world, scene, other) { is_best(world, scene, cast, other) }
+  }
+
+  require is_wanted(world, scene, scene.parts[role], wanted)
+  require may_play(world, scene, scene.parts[role], wanted)
+  claim cast.has(wanted)
+
+  if not cast.has(wanted) {
+    swapped = cast.with_item_at(role, wanted)
+    prove is_fair(world, scene, swapped)
+    prove grant_alike(world, scene, role, cast, swapped)
+  }
+}
+
+pub proof fn best_cast_respects_you(world: World, scene: Scene, cast: [Performer]) {
+  require is_fair(world, scene, cast)
+  require every other: List<Performer> {
+    if is_fair(world, scene, other) { is_best(world, scene, cast, other) }
+  }
+
+  claim has_everyone_wanted(world, scene, cast)
+  claim respects_you(world, scene, cast)
+
+  prove every role in 0..cast.size {
+    every wanted: Performer {
+      part = scene.parts[role]
+      if is_wanted(world, scene, part, wanted) and may_play(world, scene, part, wanted) {
+        cast.has(wanted)
+      }
+    }
+  } by {
+    if is_wanted(world, scene, scene.parts[role], wanted)
+        and may_play(world, scene, scene.parts[role], wanted) {
+      is_never_left_out(world, scene, cast, role, wanted)
+    }
+  }
+}
+
 // Only those who could play in the scene are called. If it can be cast, they're its best cast.
 pub spec fn is_right_call(world: World, scene: Scene, call: [Performer]) -> Bool {
   call.size <= scene.parts.size

@@ -287,7 +287,12 @@ fn settle(world: World, scene: Scene) -> Casting {
   claim is_settled_fairly(world, scene, result)
   claim (result is :cast(_)) == is_castable(world, scene)
 
-  callsheet.cast_scene(world, scene)
+  outcome = callsheet.cast_scene(world, scene)
+  if outcome is :cast(cast) {
+    proof callsheet.best_cast_respects_you(world, scene, cast)
+  }
+
+  outcome
 }
 
 // A scene is played by the best fair cast, all of whom are on its stage. It's dropped only if no
@@ -295,6 +300,7 @@ fn settle(world: World, scene: Scene) -> Casting {
 spec fn is_settled_fairly(world: World, scene: Scene, outcome: Casting) -> Bool {
   match outcome {
     :cast(cast) => callsheet.is_fair(world, scene, cast)
+      and callsheet.respects_you(world, scene, cast)
       and every performer in cast { place_of(world, performer) == scene.stage }
       and every other: List<Performer> {
         if callsheet.is_fair(world, scene, other) { callsheet.is_best(world, scene, cast, other) }
