@@ -205,9 +205,11 @@ pub proof fn best_cast_respects_you(world: World, scene: Scene, cast: [Performer
   }
 }
 
-// Only those who could play in the scene are called. If it can be cast, they're its best cast.
+// Only those who could play in the scene are called, and that includes each of your choices who
+// could play their part. If it can be cast, they're its best cast.
 pub spec fn is_right_call(world: World, scene: Scene, call: [Performer]) -> Bool {
   call.size <= scene.parts.size
+    and has_everyone_wanted(world, scene, call)
     and every performer in call {
       any part in scene.parts { may_play(world, scene, part, performer) }
     }
@@ -295,6 +297,7 @@ pub fn called(world: World, scene: Scene) -> List<Performer> {
 
   if cast_scene(world, scene) is :cast(cast) {
     prove is_on_its_way(world, scene, cast, cast)
+    proof best_cast_respects_you(world, scene, cast)
     return cast
   }
 
@@ -303,6 +306,14 @@ pub fn called(world: World, scene: Scene) -> List<Performer> {
   seats = casting.fullest_cast(shortlists, favorites)
   standbys = seats.filter_map(seat => seat)
   prove every performer: Performer { standbys.has(performer) == seats.has(performer) }
+  prove every role in 0..favorites.size {
+    if favorites[role] is some(wanted) and shortlists[role].has(wanted) { seats.has(wanted) }
+  } by {
+    if favorites[role] is some(wanted) and shortlists[role].has(wanted) {
+      casting.favorite_stands_by(shortlists, favorites, seats, role, wanted)
+    }
+  }
+
   prove every hope: List<Performer> {
     if can_be_had(world, scene, hope) {
       casting.is_cast_with_latecomers(shortlists, hope)

@@ -160,11 +160,47 @@ spec fn begins_with(seats: [Performer?], chosen: [Performer?]) -> Bool {
   chosen.size <= seats.size and every role in 0..chosen.size { seats[role] == chosen[role] }
 }
 
+spec fn is_seated(favorites: [Performer?], seats: [Performer?], role: Int) -> Bool {
+  0 <= role < favorites.size == seats.size
+    and favorites[role] is not none
+    and seats[role] == favorites[role]
+}
+
+// Of the favorites who have their role in only one of the two, the highest billed is in `seats`.
+spec fn seats_favorites_first(
+  favorites: [Performer?],
+  seats: [Performer?],
+  other: [Performer?],
+) -> Bool {
+  every role in 0..favorites.size {
+    if is_seated(favorites, other, role) and not is_seated(favorites, seats, role) {
+      any higher in 0..role {
+        is_seated(favorites, seats, higher) != is_seated(favorites, other, higher)
+      }
+    }
+  }
+}
+
+spec fn is_as_covered(favorites: [Performer?], seats: [Performer?], other: [Performer?]) -> Bool {
+  vacancies(seats) < vacancies(other)
+    or (vacancies(seats) == vacancies(other) and seats_favorites_first(favorites, seats, other))
+}
+
+pub spec fn is_favored_seating(
+  shortlists: [List<Performer>],
+  favorites: [Performer?],
+  seats: [Performer?],
+) -> Bool {
+  is_fullest(shortlists, seats) and every other: List<Performer?> {
+    if is_fullest(shortlists, other) { seats_favorites_first(favorites, seats, other) }
+  }
+}
+
 // Fills as many of the roles as can be filled at once, with none for each of the rest. Of the ways
 // to do that, it takes those that seat the favorites, and then the best, both in order of billing.
 pub fn fullest_cast(shortlists: [List<Performer>], favorites: [Performer?]) -> List<Performer?> {
   proved require favorites.size == shortlists.size
-  claim is_fullest(shortlists, result)
+  claim is_favored_seating(shortlists, favorites, result)
 
   fill(shortlists, favorites, [])
 }
@@ -181,7 +217,7 @@ fn fill(
     if other.size == shortlists.size
         and is_partial_cast(shortlists, other)
         and begins_with(other, chosen) {
-      vacancies(result) <= vacancies(other)
+      is_as_covered(favorites, result, other)
     }
   }
 
@@ -195,7 +231,7 @@ fn fill(
       if other.size == shortlists.size
           and is_partial_cast(shortlists, other)
           and begins_with(other, chosen) {
-        vacancies(fullest) <= vacancies(other)
+        is_as_covered(favorites, fullest, other)
           or any untried in 0..at { other[role] == shortlists[role][untried] }
       }
     }
@@ -210,16 +246,48 @@ fn fill(
 
 // Fewer vacancies come first, and then the first favorite whom only one of the two has seated.
 fn covers_as_well(favorites: [Performer?], seats: [Performer?], other: [Performer?]) -> Bool {
+  proved require favorites.size == seats.size == other.size
+  claim if result {
+    is_as_covered(favorites, seats, other)
+  } else {
+    is_as_covered(favorites, other, seats)
+  }
+
   vacant = seats.count(seat => seat is none)
   other_vacant = other.count(seat => seat is none)
   if vacant != other_vacant { return vacant < other_vacant }
   for role, favorite in favorites {
+    invariant every higher in 0..role {
+      is_seated(favorites, seats, higher) == is_seated(favorites, other, higher)
+    }
+
     if favorite is none { continue }
-    is_seated = seats[role] == favorite
-    if is_seated != (other[role] == favorite) { return is_seated }
+    has_role = seats[role] == favorite
+    if has_role != (other[role] == favorite) { return has_role }
   }
 
   true
+}
+
+// A favorite who's on their role's shortlist always stands by, if only for another role.
+pub proof fn favorite_stands_by(
+  shortlists: [List<Performer>],
+  favorites: [Performer?],
+  seats: [Performer?],
+  role: Int,
+  favorite: Performer,
+) {
+  require 0 <= role < favorites.size == shortlists.size
+    and is_favored_seating(shortlists, favorites, seats)
+  require favorites[role] == favorite and shortlists[role].has(favorite)
+  claim seats.has(favorite)
+
+  if not seats.has(favorite) {
+    swapped = seats.with_item_at(role, favorite)
+    prove is_partial_cast(shortlists, swapped)
+    prove is_fullest(shortlists, swapped)
+    prove is_seated(favorites, swapped, role)
+  }
 }
 
 // Whether everyone in the cast is on their role's shortlist, or is a latecomer who is on none.
