@@ -2,8 +2,9 @@
 
 You are the Hero, and you've just fallen off a racing ostrich. The narrator has nine scenes to get
 through by eight o'clock, and will cast them from whoever is left. You can befriend, distract or
-carry off any of the twenty creatures and props, play your part after all, or go to lunch. News of
-the epic reaches you wherever you are, and a ballad at the end says who really did what.
+carry off any of the twenty creatures and props, cast them yourself, play your part after all, or go
+to lunch. News of the epic reaches you wherever you are, and a ballad at the end says who really did
+what.
 
 ## Playing
 
@@ -27,39 +28,66 @@ There's no luck in it, so a list of commands always plays the same day:
 You could try to get the epic performed exactly as written, to see how many scenes you can get
 dropped, or to marry the hedgehog to the turnip.
 
+## Casting it yourself
+
+    printf '%s\n' 'go wood' 'cast hedgehog as hero' 'go market' 'cast turnip as captive' | tmp/main
+
+`cast NAME as PART` takes a turn, and makes someone your choice for a part. The parts are hero,
+steed, mentor, lady, blade, beast, captive, keeper and diadem, and their full titles work too. They
+have to be here and able to play it, and not have resigned, and a scene to come has to have the
+part. The choice lasts all day, unless you choose someone else for the part, or another part for
+them. `cast` alone still means `who`.
+
+- If you `perform`, you're the Hero. Then, in order of billing, each of your choices who's free and
+  near enough gets their part, unless the scene couldn't then be cast. The narrator fills the rest,
+  and casts a choice who hasn't got their part like anyone else.
+- Stand-bys for a scene that's short cover as many parts as they can, and then favor your choices.
+- You can choose someone who's carried or distracted, but they don't play until they're free.
+- A friend plays the part that you chose for them, and no other. The narrator never moves a friend,
+  so they count only while they're at the stage. One who resigns stays your friend, and plays no
+  more.
+- A choice is an understudy unless the part was written for them, so the original cast may resign.
+
+`look PART` shows who's in line for a part, with your choice first. `inventory` lists your choices,
+and the credits list everyone that you ever chose.
+
 ## What's proved
 
 These hold for every turn, whatever you do in it (`take_turn`, in src/narrator.stet):
 
-- A turn holds your one action and no other. Your place, pies, holds, offer to play the Hero and
-  list of deeds change by just that. It's refused only if it isn't allowed, and then nothing
-  changes.
+- A turn holds your one action and no other. Your place, pies, holds, choices, offer to play the
+  Hero and list of deeds change by just that. It's refused only if it isn't allowed, and then
+  nothing changes. Nobody is your choice for two parts.
 - You're only ever in a scene that you offered to be in.
 - Whoever you carry or befriend stays yours until you let them go, and a distraction runs its full
   ninety minutes. Those you carry, and friends with legs, are always where you are. Anyone else whom
   you hold doesn't move.
 - Everyone in a scene is free, on its stage, and listed in src/plot.stet as able to play their
-  role. Nobody has two roles in it.
+  role. Nobody has two roles in it. A friend counts as free only for the part that you chose for
+  them, and is never moved to play it.
 - Everyone has one place, and travels at most one road in a turn.
 - If the next scene can be cast as things stand, its best cast walks toward the stage. If it's
-  short, only those who could play in it do. Those who have resigned walk to lunch, unless you've
-  held them since. The narrator moves nobody else.
+  short, only those who could play in it do. Either way, that includes each of your choices who's
+  free and near enough to play their part in it, unless you've taken that part. Those who have
+  resigned walk to lunch, unless you've held them since. The narrator moves nobody else.
 - The narrator never loses a scene. If a cast could reach the stage in time once you have acted,
   counting those whose distractions will wear off, then one still can after the turn. So if you
   stand by, that scene is played.
 - The forecast that's worked out for the next scene, that it will be played or dropped, comes true
   if you only wait. Waiting never changes it.
-- At the curtain, in order of billing, each role goes to the best performer there who leaves the
-  rest possible to fill. A scene is dropped only if they can't all be filled, and the reason that's
-  recorded is true.
+- At the curtain, you're the Hero if you offered and are there. Each of your choices who's free and
+  there has their part, unless you do, or it would cost the scene or a higher-billed choice. Then,
+  in order of billing, each other role goes to the best performer there who leaves the rest possible
+  to fill. A scene is dropped only if they can't all be filled, and the reason that's recorded is
+  true.
 - Exactly those who played their own part beside an understudy resign, apart from you and the
   ostrich, and they never come back.
 - Each scene is played or dropped on its hour, and its record never changes afterward. No turn is
   taken after the day ends.
 
-A command only takes actions of the kind that it asks for, only meddles with the actor that it
-names, and only offers you for the next scene. One that isn't understood changes nothing
-(src/game.stet).
+A command only takes actions of the kind that it asks for, only meddles with or casts the actor that
+it names, only casts them in the part that it names, and only offers you for the next scene. One
+that isn't understood changes nothing (src/game.stet).
 
 A line whose one word is QUIT finishes the day, and no other line takes more than seventy minutes.
 Splitting a line into words, which ignores capitals, punctuation and words such as "please", is only
@@ -75,17 +103,21 @@ src/troupe.stet as given. They don't show that the program never panics.
 ## What's only tested
 
 - That your typing becomes the right command. Short lines of a verb and its small words are all
-  checked against a list of those that may meddle, perform or quit.
+  checked against a list of those that may meddle, cast, perform or quit.
+- Which reason you're given when CAST is refused.
 - That a command is carried out at all, how many turns it takes, and which way it walks. Random days
   are compared with a model.
 - That if you stand by, the cast that plays is the best that could have been had, counting those who
-  come free. That it's the best of those on the stage is proved.
+  come free and putting your choices first. That it's the best of those on the stage is proved.
+- Just who stands by for a short scene. That's compared with a model, on generated shortlists.
 - That the stand-bys for a short scene are also enough if you later let someone go, or turn up
-  yourself. This is tested on generated shortlists and on random days.
+  yourself. This is tested on generated shortlists and on random days. The exception is a friend who
+  is standing by for their part: nobody else is called for it in case you dismiss them.
 - That you're told the forecast, in the right words and whenever it changes. After each turn of a
   random day, the latest news and PLOT are compared with what happens if you wait.
 - Who is said to have done what. Each scene's story and verse are checked against a hand-written
   list of deeds, for every cast that's able to play it.
 - The other printed words. Random days check that every scene, drop, recast and resignation is
   reported, as is each entrance and exit that you stay to see. They also check that the billing, the
-  toast and the credits, including whom you befriended, distracted and carried, match what happened.
+  toast and the credits, including whom you befriended, distracted, carried and cast, match what
+  happened.

@@ -336,6 +336,12 @@ test "a friend who resigns stays your friend, and plays no more" {
   expect play(lines + ["dismiss sword", "quit"]).0.epic.world.place_of(:sword) == :pond
 }
 
+test "the help explains casting, and names every part" {
+  answer = play(["help"]).1
+  expect answer.contains("cast NAME as PART Make someone") and answer.contains("look PART See who")
+  expect answer.contains("hero, steed, mentor, lady, blade, beast, captive, keeper and diadem")
+}
+
 // Expects the line to get this reply after those before it, and to change nothing.
 fn expect_refused(setup: List<Str>, line: Str, reply: Str) {
   expect paragraphs(setup + [line])[0] == reply

@@ -4,8 +4,8 @@ import ./clock
 import ./commands { Confusion, Verb }
 import ./map { Place }
 import ./narrator { Epic }
-import ./page { Page, capitalize, labeled }
-import ./plot
+import ./page { Page, capitalize, labeled, listing }
+import ./plot { Part }
 import ./troupe { Actor, titles }
 import ./world { Action, Refusal }
 
@@ -30,30 +30,40 @@ const commands_explained: [(Str, Str)] = [
   ("lunch", "Go to the inn and eat for half an hour. You leave with three pies."),
   (
     "befriend NAME",
-    "Costs a pie. Friends refuse all roles, and follow you if they have legs, until you DISMISS them.",
+    "Costs a pie. Friends refuse all roles but one that you CAST them in, and follow you if they have legs, until you DISMISS them.",
   ),
   ("distract NAME", "They stay put, and can't be cast for an hour and a half."),
   (
     "carry NAME",
     "They can't be cast until you DROP them. Your arms hold four small things, two people or one dragon.",
   ),
+  ("cast NAME as PART", "Make someone who's here your choice for a part that they can play."),
   ("perform", "On the next scene's stage, wait for the curtain and play the Hero."),
   ("wait, nap", "Let ten minutes pass, or all the time until the next scene."),
   ("look, map, who", "See what's here, where the roads go, and where everyone is."),
-  ("plot, inventory", "See how the epic is getting on, and how you are."),
+  ("plot, inventory", "See how the epic is getting on, how you are, and whom you have cast."),
   ("look NAME", "See what they can play. You can also TALK to them."),
-  ("look PART", "See who's in line to play it."),
+  ("look PART", "See who's in line to play it, with your choice first."),
   ("quit", "Let the day finish without you, and hear the ballad."),
 ]
 
 pub fn help(edit page: Page) {
   page.say(
-    "There's a scene on every hour from noon until eight. The narrator gives each role to the best creature or prop that's free and can get there in time. If that's nobody, the scene is dropped. You don't have to do anything about it."
+    "There's a scene on every hour from noon until eight. The narrator gives each role to your choice, or else to the best creature or prop that's free and can get there in time. If that's nobody, the scene is dropped. You don't have to do anything about it."
   )
   page.block(
-    commands_explained.flat_map(((command, meaning)) => labeled("  {command}", 19, meaning))
+    commands_explained.flat_map(((command, meaning)) => labeled("  {command}", 21, meaning))
   )
-  page.say("Meddling takes ten minutes. Looking and talking take none.")
+  page.say(
+    "The parts are {listing(Part.all.map(part => "{part.name}"))}, and their full titles work too. A choice lasts all day, unless you choose someone else for the part, or another part for them. You can choose someone who's carried or distracted, but not someone who has resigned."
+  )
+  page.say(
+    "Your choice plays the part if they're free and near enough, unless you PERFORM it yourself, or it would cost the scene or a higher-billed choice. When they don't get it, they're cast like anyone else. If a scene is short, stand-bys cover as many parts as they can, and then favor your choices."
+  )
+  page.say(
+    "The narrator never moves a friend, so a friend has to be at the stage to play. A choice is an understudy unless the part was written for them, and the original cast may resign over it, friends included."
+  )
+  page.say("Meddling and casting take ten minutes. Looking and talking take none.")
 }
 
 pub table confused(confusion: Confusion) -> Str {

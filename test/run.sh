@@ -35,6 +35,25 @@ printf '%s\n' 'befriend ostrich' 'distract squire' 'distract goat' 'distract goo
 expect_text 'the ballad, QUIT. [12:50, in the wood. Scene II is here at 1:00.] You take the rest of the day off.'
 expect_text 'Scenes dropped The Prophecy (II)'
 
+# The casting example in README.md.
+printf '%s\n' 'go wood' 'cast hedgehog as hero' 'go market' 'Cast the turnip as the Fair Captive.' \
+  'look at the fair captive' inventory quit | "$PROGRAM" > out
+expect_text 'the troll and the dragon. Your choice is the turnip.'
+expect_text 'You have cast the hedgehog as the Hero and the turnip as the Fair Captive.'
+expect_text 'The hedgehog and the turnip were wed'
+expect_text 'You cast the hedgehog and the turnip'
+
+# A CAST and a LOOK PART of 10 MB each.
+{
+  printf 'cast squire as '
+  yes hero | head -c 10000000 | tr '\n' ' '
+  printf '\nlook '
+  yes hero | head -c 10000000 | tr '\n' ' '
+  echo
+} | "$PROGRAM" > out
+expect_text 'Say CAST NAME AS PART.'
+expect_text 'In line for the Hero:'
+
 # Bytes that aren't text, a line of 20 MB, and a great many lines.
 {
   printf '\377\376\033[2J\000\n'
