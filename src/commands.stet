@@ -45,6 +45,8 @@ const particles: [Str] = [
   "to", "at", "for", "until", "on", "in", "into", "up", "off", "down", "away", "around", "back",
 ]
 
+const typed_titles = Part.all.map(part => typed_words(part.title))
+
 pub spec fn says_quit(line: Str) -> Bool { typed_words(line).join(" ") == "quit" }
 
 pub fn parse(line: Str) -> Command {
@@ -224,5 +226,6 @@ fn part_looked_at(words: [Text]) -> Part? {
 
 // Returns the part whose short name or full title is just these words.
 fn part_named(words: [Text]) -> Part? {
-  Part.all.first_where(part => words == typed_words(part.name) or words == typed_words(part.title))
+  if words is [word] and Part.from_name(word) is some(part) { return part }
+  Part.all.first_where(part => words == typed_titles[Int(part)])
 }
