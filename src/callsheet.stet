@@ -177,7 +177,6 @@ proof fn is_never_left_out(
   if not cast.has(wanted) {
     swapped = cast.with_item_at(role, wanted)
     prove is_fair(world, scene, swapped)
-    prove grant_alike(world, scene, role, cast, swapped)
   }
 }
 

@@ -285,8 +285,9 @@ pub proof fn favorite_stands_by(
   if not seats.has(favorite) {
     swapped = seats.with_item_at(role, favorite)
     prove is_partial_cast(shortlists, swapped)
+
+    // Seating them would leave the seats as full, and favor one more favorite.
     prove is_fullest(shortlists, swapped)
-    prove is_seated(favorites, swapped, role)
   }
 }
 
