@@ -41,12 +41,9 @@
   other CAST line gets a hint, except that CAST alone, or with only words such as "around", is WHO.
 - CAST is refused for the first of these: they aren't here, they aren't able, they've resigned, no
   scene to come has the part, or they're already your choice for it. They needn't be free.
-- A choice lasts all day, until you choose someone else for the part or another part for them. It's
-  still listed after they resign, or the part's last scene is over.
-- If you PERFORM, you're the Hero. Then, in order of billing, each choice who's free and near enough
-  gets their part, unless the scene couldn't then be cast. One who doesn't is cast like anyone else.
-- Of the remaining parts, top billing is cast first, and may take someone from a lesser role. A role
-  goes back to your choice, or to someone better, if they come free in time.
+- A choice is still listed after they resign, or the part's last scene is over.
+- Of the parts that don't go to you or your choices, top billing is cast first, and may take someone
+  from a lesser role. A role goes back to your choice, or someone better, if they come free in time.
 - While a scene is short, stand-bys go to the stage for as many of its parts as can be filled at
   once, in case someone comes free, and then favor your choices in order of billing. It's dropped at
   its curtain, and never staged late or elsewhere.
@@ -57,11 +54,9 @@
   recast. It isn't repeated while it holds, or given in the turn in which the curtain rises.
 - After a scene with an understudy in it, those who played their own parts resign for good, except
   you and the ostrich. They go to the inn, but once you've held them they stay where you leave them.
-  A choice is an understudy unless the part was written for them.
-- A friend who resigns stays your friend, and plays no more. You've held them, so they don't go to
-  the inn, however soon you dismiss them.
+- A friend who resigns is held already, so they don't go to the inn, however soon you dismiss them.
 - LOOK PART has all the forms of LOOK NAME, including WHERE and the part by itself. A line that
-  names both an actor and a part looks at the actor, unless they come after "with" or "about".
+  names both an actor and a part looks at the actor, unless it's the part "with" or "about" them.
 - Anyone else who has no role stays where they are.
 - BALLAD, EXIT and Q take no time and change nothing. BALLAD points you to PLOT, and the other two
   to GO and QUIT.
