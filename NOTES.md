@@ -1,11 +1,16 @@
 # Notes
 
+## Open questions about the spec
+- May the narrator move someone in the turn in which I throw them, as after a DROP? We say no: that
+  would be two roads in ten minutes, which breaks rule 4. They can be cast at once, and play at once
+  if they land on the stage, but they set out for anywhere else a turn later.
+
 ## Rules that must always hold
 1. The narrator never makes me do anything. I move only when I say so, and I'm in a scene only if I
    asked to be.
 2. The narrator never undoes what I did. Whoever I've carried off, befriended or distracted stays
-   that way, and where I left them. Casting someone whom I put down or sent away doesn't undo my
-   action.
+   that way, and where I left them. Casting someone whom I put down, threw or sent away doesn't undo
+   my action.
 3. A role goes only to someone who is free, able to play it, and there when the curtain rises. A
    thing may play a creature, or a creature a thing, if it's able. A friend counts as free for the
    part that I chose for them, unless they're carried or distracted.
@@ -21,6 +26,8 @@
 10. Whoever I chose for a part plays it if they're free and can get there, unless I play it myself,
     or it would cost the scene or a higher-billed choice.
 11. A friend plays no part but the one that I chose for them, and is never moved to play it.
+12. I throw only the one that I named, and only the way that I said.
+13. A throw never moves me, or ends a friendship, a distraction or a choice.
 
 ## Other rules that a player would notice
 - The day runs from 11:30 to 8:00 in turns of ten minutes, with a scene on each hour from noon. You
@@ -36,6 +43,11 @@
 - A distraction lasts ninety minutes from the last time that you caused it.
 - Your arms hold four units. Small things are one, people and large props are two, the ostrich is
   three, and the troll and the dragon are four.
+- A throw is a DROP one road away, and takes a turn. The news doesn't give it as an exit.
+- THROW takes just a name and then a direction, or its first letter. Any other THROW line gets a
+  hint, even "throw the goose to the north".
+- THROW is refused for the first of these: you aren't carrying them, they take up more than one
+  unit, they're a friend with legs, or there's no road that way.
 - You can only play the Hero, and only by asking on the stage of the next scene.
 - CAST takes just the words NAME AS PART, where a part is its short name or its full title. Any
   other CAST line gets a hint, except that CAST alone, or with only words such as "around", is WHO.
@@ -55,6 +67,8 @@
 - After a scene with an understudy in it, those who played their own parts resign for good, except
   you and the ostrich. They go to the inn, but once you've held them they stay where you leave them.
 - A friend who resigns is held already, so they don't go to the inn, however soon you dismiss them.
+- The labels "in your arms", "your friend" and "distracted until" end with ", resigned" for someone
+  who has.
 - LOOK PART has all the forms of LOOK NAME, including WHERE and the part by itself. A line that
   names both an actor and a part looks at the actor, unless it's the part "with" or "about" them.
 - Anyone else who has no role stays where they are.
