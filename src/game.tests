@@ -325,8 +325,8 @@ test "a friend who resigns stays your friend, and plays no more" {
   lines = sword_is_your_friend + ["cast goose as hero", "nap", "drop sword", "nap"]
   expect play(lines).1.contains("The sword resigns")
   expect paragraphs(lines + ["look blade"])[0]
-    == "In line for the Blade of Destiny: the sword (your friend), the baguette, the mop, "
-      + "the goose and the hedgehog. Your choice is the sword."
+    == "In line for the Blade of Destiny: the sword (your friend, resigned), the baguette, "
+      + "the mop, the goose and the hedgehog. Your choice is the sword."
 
   (game, answer) = play(lines + ["carry sword", "go cave", "drop sword", "quit"])
   expect game.epic.world.friends() == [:sword]
@@ -334,6 +334,19 @@ test "a friend who resigns stays your friend, and plays no more" {
 
   // You've held them, so they stay where you leave them.
   expect play(lines + ["dismiss sword", "quit"]).0.epic.world.place_of(:sword) == :pond
+}
+
+const resigned_sword_in_your_arms: List<Str> = [
+  "go pond", "cast naiad as lady", "befriend naiad", "nap", "nap", "carry sword",
+]
+
+test "someone whom you hold is still shown to have resigned" {
+  lines = resigned_sword_in_your_arms
+  view = each("look", "who", "look naiad", "look lady")
+  expect play(lines + [view]).1.contains("naiad (your friend, resigned)")
+  expect play(lines + ["look blade"]).1.contains("the sword (in your arms, resigned), the baguette")
+  expect play(lines + ["distract sword", "drop sword", "who"]).1
+    .contains("the sword (distracted until 3:40, resigned)")
 }
 
 test "the help explains casting, and names every part" {

@@ -44,19 +44,19 @@ fn introduce(epic: Epic, actor: Actor) -> Text {
 
 // Returns none for an actor with nothing to do.
 fn occupation(epic: Epic, actor: Actor) -> Text? {
+  has_resigned = epic.world.career_of(actor) is not :working
+  work: Text? = if has_resigned { "resigned" } else { billed_as(epic, actor) }
+  hold = held_as(epic, actor) else return work
+  if work is some(label) { "{hold}, {label}" } else { hold }
+}
+
+// Returns none for an actor whom you don't hold.
+fn held_as(epic: Epic, actor: Actor) -> Text? {
   hold = epic.world.hold_on(actor)
   if hold.is_carried { return "in your arms" }
-  if hold.is_friend {
-    role = billed_as(epic, actor) else return "your friend"
-    return "your friend, {role}"
-  }
-
-  if epic.world.is_distracted(actor) {
-    return "distracted until {clock.show(hold.distracted_until)}"
-  }
-
-  if epic.world.career_of(actor) is not :working { return "resigned" }
-  billed_as(epic, actor)
+  if hold.is_friend { return "your friend" }
+  if not epic.world.is_distracted(actor) { return none }
+  "distracted until {clock.show(hold.distracted_until)}"
 }
 
 // Returns none for an actor with no role in the next scene.

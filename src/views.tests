@@ -101,11 +101,16 @@ test "nobody is shown as cast, held or resigned unless they are" (seed: u32) {
         ("resigned", epic.world.career_of(actor) is not :working),
       ]
 
-      // Only the first of these that's true is shown.
+      // The label begins with the first of these that's true.
       first_true = facts.find_where(((_, is_true)) => is_true)
       for at, (label, _) in facts {
         expect text.contains("{actor.title()} ({label}") == (first_true == at)
       }
+
+      shown_label = text.cut_text("{actor.title()} (").1?.cut(')').0 else ""
+      has_resigned = epic.world.career_of(actor) is not :working
+      expect shown_label.ends_with("resigned") == has_resigned
+      expect shown_label.ends_with(", resigned") == (has_resigned and not epic.world.is_free(actor))
 
       for part in Part.all {
         is_cast = epic.call_sheet().has(Role { part, performer: :actor(actor) })
