@@ -356,9 +356,9 @@ fn shortlist(world: World, scene: Scene, part: Part) -> List<Performer> {
   var performers = List<Performer>()
   if has_offered(world, scene, part) { performers.push(:you) }
 
-  turns_left = clock.curtain(scene) - world.now
   for actor in plot.talent_for(part) {
-    is_near = distance(world.place_of(actor), scene.stage) <= turns_left
+    sets_out = if world.just_thrown == actor { world.now + 1 } else { world.now }
+    is_near = distance(world.place_of(actor), scene.stage) <= clock.curtain(scene) - sets_out
     if is_available(world, scene, part, actor) and not world.is_distracted(actor) and is_near {
       performers.push(:actor(actor))
     }

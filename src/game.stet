@@ -69,6 +69,7 @@ spec fn asks_for(command: Command, before: Epic, deed: Action) -> Bool {
     :walk(_) => command is :go(_) | :head(_) | :seek(_) | :lunch
     :carry(actor) => command == :apply(:carry, actor)
     :put_down(actor) => command == :apply(:put_down, actor)
+    :throw(_, _) => false
     :befriend(actor) => command == :apply(:befriend, actor)
     :dismiss(actor) => command == :apply(:dismiss, actor)
     :distract(actor) => command == :apply(:distract, actor)

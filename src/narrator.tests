@@ -303,3 +303,36 @@ test "nobody else stands by for a friend's part, in case you dismiss them and th
   epic.take_turn(:dismiss(:ostrich))
   expect epic.record.last() == :cast([:you, :actor(:ostrich), :actor(:mop)])
 }
+
+// Takes the actions, waits until this long before the scene's curtain, and takes one more.
+fn with_turns_left(actions: [Action], turns: Int, scene: Scene, last: Action) -> Epic {
+  var epic = plays.after(actions)
+  while epic.world.now < clock.curtain(scene) - turns { epic.take_turn(:wait) }
+  epic.take_turn(last)
+  epic
+}
+
+const sword_in_the_tower: List<Action> = [:walk(:pond), :carry(:sword), :walk(:wood), :walk(:tower)]
+
+test "someone whom you throw is cast at once, and sets out a turn later" {
+  var epic = with_turns_left(sword_in_the_tower, 2, :gift, :throw(:sword, :south))
+  expect epic.world.place_of(:sword) == :wood
+  expect epic.call_sheet().has(Role { part: :blade, performer: :actor(:sword) })
+  epic.take_turn(:wait)
+  expect epic.record.last() == :cast([:actor(:ostrich), :actor(:naiad), :actor(:sword)])
+}
+
+test "a throw at the last moment is only in time if it lands on the stage" {
+  on_stage = with_turns_left(sword_in_the_tower[..3], 1, :gift, :throw(:sword, :south))
+  expect on_stage.record.last() == :cast([:actor(:ostrich), :actor(:naiad), :actor(:sword)])
+
+  a_road_short = with_turns_left(sword_in_the_tower, 1, :gift, :throw(:sword, :south))
+  expect a_road_short.world.place_of(:sword) == :wood
+  expect a_road_short.record.last() == :cast([:actor(:ostrich), :actor(:naiad), :actor(:baguette)])
+}
+
+test "someone whom you throw off the stage doesn't walk back in the same turn" {
+  epic = with_turns_left(sword_in_the_tower[..2], 1, :gift, :throw(:sword, :north))
+  expect epic.world.place_of(:sword) == :wood
+  expect epic.record.last() == :cast([:actor(:ostrich), :actor(:naiad), :actor(:baguette)])
+}

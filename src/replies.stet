@@ -95,6 +95,8 @@ pub fn refused(epic: Epic, refusal: Refusal) -> Text {
     :already_carried(actor) => "You are already carrying {actor.title()}."
     :arms_full(actor) => "You can't manage {actor.title()} as well as {titles(epic.world.carried())}. DROP something first."
     :not_carried(actor) => "You aren't carrying {actor.title()}."
+    :too_big(actor) => "{subject(actor)} is too big to throw."
+    :would_follow(actor) => "{subject(actor)} would only follow you back."
     :already_friend(actor) => "You and {actor.title()} could hardly be closer."
     :no_pie(actor) => "{subject(actor)} is open to friendship, but you are out of pies. Have LUNCH."
     :not_friend(actor) =>
@@ -124,6 +126,10 @@ pub fn done(epic: Epic, action: Action) -> Text? {
     :wait | :walk(_) => none
     :carry(actor) => banter.carried(actor)
     :put_down(actor) => "You put {actor.title()} down, more or less the right way up."
+    :throw(actor, direction) => {
+      landing = epic.world.place_of(actor)
+      "You throw {actor.title()} {direction.name}. There is a distant complaint from the {landing.name}."
+    }
     :befriend(actor) => "{banter.befriended(actor)} ({subject(actor)} {loyalty(epic, actor)}.)"
     :dismiss(actor) => "You and {actor.title()} agree to see other people."
     :distract(actor) => {

@@ -1,10 +1,11 @@
 // Where everyone is, and what you have done to them. Only `act` changes what's yours.
 import ./clock { Time }
-import ./map { Place, distance }
+import ./map { Direction, Place, distance }
 import ./plot { Part, Scene }
 import ./troupe { Actor }
 
 pub const arm_room = 4
+const max_thrown_bulk = 1
 pub const pies_per_lunch = 3
 pub const distraction_turns = 9
 
@@ -17,6 +18,7 @@ pub type Action =
   | walk(Place)
   | carry(Actor)
   | put_down(Actor)
+  | throw(Actor, Direction)
   | befriend(Actor)
   | dismiss(Actor)
   | distract(Actor)
@@ -30,6 +32,8 @@ pub type Refusal =
   | already_carried(Actor)
   | arms_full(Actor)
   | not_carried(Actor)
+  | too_big(Actor)
+  | would_follow(Actor)
   | already_friend(Actor)
   | no_pie(Actor)
   | not_friend(Actor)
@@ -59,6 +63,9 @@ pub type Career = working | lunching | retired
 pub type World {
   pub readonly now: Time = clock.opening,
   pub readonly player: Player = Player {},
+  // Whoever you've thrown in this turn. That was their one road, so they go no further until the
+  // next.
+  pub readonly just_thrown: Actor? = none,
   places: [Place; actor_count],
   careers: [Career; actor_count] = [Career.working; actor_count],
 }
@@ -148,6 +155,10 @@ spec fn is_allowed(action: Action, world: World) -> Bool {
       and not world.hold_on(actor).is_carried
       and load(world) + actor.bulk <= 4
     :put_down(actor) => world.hold_on(actor).is_carried
+    :throw(actor, direction) => world.hold_on(actor).is_carried
+      and actor.bulk == 1
+      and (actor.kind is :prop or not world.hold_on(actor).is_friend)
+      and you.place.neighbor(direction) is not none
     :befriend(actor) =>
       world.place_of(actor) == you.place and not world.hold_on(actor).is_friend and you.pies > 0
     :dismiss(actor) => world.place_of(actor) == you.place and world.hold_on(actor).is_friend
@@ -168,7 +179,11 @@ pub fn World.refusal(self, action: Action) -> Refusal? {
 
   match action {
     :walk(place) if distance(@player.place, place) != 1 => :no_road
-    :put_down(actor) if not @hold_on(actor).is_carried => :not_carried(actor)
+    :put_down(actor) | :throw(actor, _) if not @hold_on(actor).is_carried => :not_carried(actor)
+    :throw(actor, _) if actor.bulk > max_thrown_bulk => :too_big(actor)
+    :throw(actor, _) if @hold_on(actor).is_friend and actor.kind is :creature =>
+      :would_follow(actor)
+    :throw(_, direction) if @player.place.neighbor(direction) is none => :no_road
     :dismiss(actor) if not @hold_on(actor).is_friend => :not_friend(actor)
     :carry(actor) | :befriend(actor) | :dismiss(actor) | :distract(actor) if not @is_here(actor) =>
       :not_here(actor)
@@ -206,6 +221,7 @@ pub fn World.act(edit self, action: Action) {
     :walk(place) => @walk(place)
     :carry(actor) => @player.holds[Int(actor)].is_carried = true
     :put_down(actor) => @player.holds[Int(actor)].is_carried = false
+    :throw(actor, direction) => @throw(actor, direction)
     :befriend(actor) => {
       @player.pies -= 1
       @player.holds[Int(actor)].is_friend = true
@@ -234,6 +250,8 @@ pub spec fn is_done(action: Action, world: World) -> Bool {
     :walk(place) => world.player.place == place
     :carry(actor) => world.hold_on(actor).is_carried and world.is_here(actor)
     :put_down(actor) => not world.hold_on(actor).is_carried
+    :throw(actor, direction) => not world.hold_on(actor).is_carried
+      and world.player.place.neighbor(direction) == world.place_of(actor)
     :befriend(actor) => world.hold_on(actor).is_friend
     :dismiss(actor) => not world.hold_on(actor).is_friend
     :distract(actor) => world.is_distracted(actor)
@@ -289,6 +307,13 @@ fn World.walk(edit self, place: Place) {
   @player.place = place
 }
 
+fn World.throw(edit self, actor: Actor, direction: Direction) {
+  landing = @player.place.neighbor(direction) else panic("a throw with no road is refused")
+  @player.holds[Int(actor)].is_carried = false
+  @places[Int(actor)] = landing
+  @just_thrown = actor
+}
+
 fn World.choose(edit self, actor: Actor, part: Part) {
   if @player.choices.find(actor) is some(earlier) { @player.choices[earlier] = none }
   @player.choices[Int(part)] = actor
@@ -314,7 +339,8 @@ pub spec fn career_next_turn(world: World, actor: Actor) -> Career {
   if career is :lunching and not world.is_free(actor) { :retired } else { career }
 }
 
-// Lets a turn pass, in which each free actor travels one road toward their goal.
+// Lets a turn pass, in which each free actor travels one road toward their goal, unless they've
+// already been thrown along one.
 pub fn World.pass_turn(edit self, goal_of: fn(Actor) -> Place) {
   proved require @now < clock.closing
   claim @now == old @now + 1 and nobody_outruns_you(old self, self)
@@ -328,7 +354,7 @@ pub fn World.pass_turn(edit self, goal_of: fn(Actor) -> Place) {
   var places = @places, careers = @careers
   for at, actor in Actor.all {
     if @is_free(actor) {
-      places[at] = @places[at].toward(goal_of(actor))
+      if @just_thrown != actor { places[at] = @places[at].toward(goal_of(actor)) }
     } else if careers[at] is :lunching {
       careers[at] = :retired
     }
@@ -336,5 +362,6 @@ pub fn World.pass_turn(edit self, goal_of: fn(Actor) -> Place) {
 
   @places = places
   @careers = careers
+  @just_thrown = none
   @now += 1
 }

@@ -66,3 +66,42 @@ test "a choice lasts until you choose someone else for the part, or another part
   expect world.choice_for(:lady) == :squire
   expect Part.all.filter(part => world.choice_for(part) is not none) == [:lady]
 }
+
+test "whoever you throw lands one road away, and the rest of your load stays with you" {
+  (direction, landing) = each(
+    (Direction.north, Place.cave),
+    (Direction.east, Place.market),
+    (Direction.south, Place.racecourse),
+    (Direction.west, Place.wood),
+  )
+  world = after([:carry(:squire), :walk(:bridge), :carry(:bucket), :throw(:bucket, direction)])
+  expect world.place_of(:bucket) == landing and world.is_free(:bucket)
+  expect world.player.place == :bridge
+  expect world.carried() == [:squire]
+}
+
+test "a throw is refused for the first reason that applies" {
+  var world = after([:befriend(:squire)])
+  expect world.refusal(:throw(:squire, :south)) == :not_carried(:squire)
+  world.act(:carry(:squire))
+  expect world.refusal(:throw(:squire, :south)) == :too_big(:squire)
+
+  world = after([:walk(:pond), :carry(:goose)])
+  expect world.refusal(:throw(:goose, :west)) == :no_road
+  world.act(:befriend(:goose))
+  expect world.refusal(:throw(:goose, :west)) == :would_follow(:goose)
+}
+
+test "a throw ends no friendship, distraction or choice" {
+  world = after([
+    :walk(:pond),
+    :befriend(:sword),
+    :distract(:sword),
+    :choose(:sword, :blade),
+    :carry(:sword),
+    :throw(:sword, :north),
+  ])
+  expect world.place_of(:sword) == :wood
+  expect world.friends() == [:sword] and world.is_distracted(:sword)
+  expect world.choice_for(:blade) == :sword
+}
