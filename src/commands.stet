@@ -24,6 +24,7 @@ pub type Command =
   | apply(Verb, Actor)
   | look_part(Part)
   | cast(Actor, Part)
+  | throw(Actor, Direction)
   | pester_narrator(Verb)
 
 pub type Confusion =
@@ -34,6 +35,7 @@ pub type Confusion =
   | not_a_gift
   | not_plain
   | unclear_cast
+  | unclear_throw
   | no_ballad_yet
   | leave_or_quit
 
@@ -63,6 +65,7 @@ pub fn parse(line: Str) -> Command {
   }
 
   if first == "cast" { return casting(typed) else fail Confusion.unclear_cast }
+  if first == "throw" { return throwing(typed) else fail Confusion.unclear_throw }
   if first == "get" and typed.has("on") {
     return :apply(:ride, if rest.is_empty() { :ostrich } else { object(rest) })
   }
@@ -167,6 +170,21 @@ fn casting(typed: [Text]) -> Command? {
   :cast(try Actor.from_name(name), try part_named(typed[3..]))
 }
 
+fn throwing(typed: [Text]) -> Command? {
+  ["throw", name, way] = typed else return none
+  :throw(try Actor.from_name(name), try direction_named(way))
+}
+
+fn direction_named(word: Str) -> Direction? {
+  match word {
+    "north" | "n" => :north
+    "east" | "e" => :east
+    "south" | "s" => :south
+    "west" | "w" => :west
+    else => none
+  }
+}
+
 fn destination(phrase: Str, typed: [Text]) -> Command? {
   command = try whereabouts(phrase)
 
@@ -179,11 +197,8 @@ fn destination(phrase: Str, typed: [Text]) -> Command? {
 fn whereabouts(phrase: Str) -> Command? {
   if Place.from_name(phrase) is some(place) { return :go(place) }
   if Actor.from_name(phrase) is some(actor) { return :seek(actor) }
+  if direction_named(phrase) is some(direction) { return :head(direction) }
   match phrase {
-    "north" | "n" => :head(:north)
-    "east" | "e" => :head(:east)
-    "south" | "s" => :head(:south)
-    "west" | "w" => :head(:west)
     "lake" => :go(:pond)
     "woods" | "forest" => :go(:wood)
     "pub" | "tavern" => :go(:inn)

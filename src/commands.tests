@@ -234,3 +234,45 @@ test "of all short lines, only the one that plainly asks for it casts someone" {
     short_lines(["cast goose", "cast off", "back cast"], small_words + ["goose", "as", "hero"])
   expect lines_meaning(:cast(:goose, :hero), lines) == ["cast goose as hero"]
 }
+
+test "anyone can be named for a throw, in any direction or by its first letter" {
+  actor = each(Actor.all)
+  (word, direction) = each(
+    ("north", Direction.north),
+    ("east", Direction.east),
+    ("south", Direction.south),
+    ("west", Direction.west),
+  )
+  expect parse("throw {actor.name} {word}") == :throw(actor, direction)
+  expect parse("throw {actor.name} {word[..1]}") == :throw(actor, direction)
+  expect parse("Please, THROW {actor.title()} {word}!") == :throw(actor, direction)
+}
+
+test "any other line that begins with THROW gets the hint" {
+  expect parse(
+    each(
+      "throw",
+      "throw north",
+      "throw squire",
+      "throw squire at ostrich",
+      "throw goose up",
+      "throw goose north east",
+      "throw goose to the north",
+      "throw goose bridge",
+      "throw north goose",
+      "throw goose and sword north",
+      "throw goose north with the mop",
+      "throw narrator north",
+      "throw pie north",
+      "throw blade north",
+    )
+  ) fails :unclear_throw
+}
+
+test "of all short lines, only those that plainly ask for it throw someone" {
+  lines = short_lines(["throw", "back throw"], small_words + ["goose", "sword", "north", "n", "e"])
+  expect lines.filter(line => meaning(line) != "unclear_throw").sorted() == [
+    "throw goose e", "throw goose n", "throw goose north", "throw sword e", "throw sword n",
+    "throw sword north",
+  ]
+}

@@ -69,7 +69,7 @@ spec fn asks_for(command: Command, before: Epic, deed: Action) -> Bool {
     :walk(_) => command is :go(_) | :head(_) | :seek(_) | :lunch
     :carry(actor) => command == :apply(:carry, actor)
     :put_down(actor) => command == :apply(:put_down, actor)
-    :throw(_, _) => false
+    :throw(actor, direction) => command == :throw(actor, direction)
     :befriend(actor) => command == :apply(:befriend, actor)
     :dismiss(actor) => command == :apply(:dismiss, actor)
     :distract(actor) => command == :apply(:distract, actor)
@@ -124,6 +124,7 @@ fn Game.obey(edit self, command: Command, edit page: Page) {
     }
     :perform => @spend(:volunteer(scene), turns_left, edit page)
     :cast(actor, part) => @spend(:choose(actor, part), 1, edit page)
+    :throw(actor, direction) => @spend(:throw(actor, direction), 1, edit page)
     :go(place) => @visit(place, edit page)
     :seek(actor) => @visit(@epic.world.place_of(actor), edit page)
     :head(direction) => match here.neighbor(direction) {

@@ -98,10 +98,11 @@ fn excuse(shortage: Shortage) -> Text {
   }
 }
 
-// Reports who came to or left the place where the player stayed.
+// Reports who came to or left the place where the player stayed. Being thrown isn't an exit.
 fn traffic(before: World, after: World, scene: Scene) -> List<Text> {
   if before.player.place != after.player.place { return [] }
-  left = Actor.all.filter(actor => before.is_here(actor) and not after.is_here(actor))
+  var left = Actor.all.filter(actor => before.is_here(actor) and not after.is_here(actor))
+  if after.player.deeds.last() is some(:throw(thrown, _)) { left.retain(actor => actor != thrown) }
   came = Actor.all.filter(actor => after.is_here(actor) and not before.is_here(actor))
   var sentences = List<Text>()
   for is_working, party in left.group_by(actor => before.career_of(actor) is :working) {

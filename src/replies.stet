@@ -74,6 +74,7 @@ pub table confused(confusion: Confusion) -> Str {
   :not_a_gift     => "The only gift that anyone wants is a pie. You can DROP anything else."
   :not_plain      => "The narrator daren't guess. Say CARRY, DROP, BEFRIEND, DISMISS or DISTRACT, and then just the name."
   :unclear_cast   => "Say CAST NAME AS PART. To play the Hero yourself, PERFORM."
+  :unclear_throw  => "Say THROW NAME NORTH, EAST, SOUTH or WEST."
   :no_ballad_yet  => "The ballad is sung at the end of the day. PLOT shows the story so far."
   :leave_or_quit  => "To leave here, GO somewhere. To end the day and hear the ballad, QUIT."
 }
