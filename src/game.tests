@@ -1,4 +1,5 @@
 import random
+import ./map { Direction }
 import ./plot { Part, Scene }
 
 // Returns the game after these lines, and its answer to the last of them.
@@ -505,11 +506,13 @@ fn random_line(edit rng: random.Rng, game: Game) -> Text {
     "look", "map", "plot", "who", "i", "help", "wait", "nap", "lunch", "perform", "n", "w",
   ]
   part = Part.all[rng.below(Part.all.size)]
-  match rng.below(8) {
+  load = (rng.choice(game.epic.world.carried()) else :turnip).name
+  match rng.below(9) {
     0 => "go {place}"
     1 => others[rng.below(others.size)]
     2 => "cast {actor} as {part.name}"
     3 => "look {part.title}"
+    4 => "throw {load} {Direction.all[rng.below(Direction.all.size)].name}"
     else => "{verbs[rng.below(verbs.size)]} {actor}"
   }
 }
@@ -547,6 +550,7 @@ fn turns_asked_for(command: Command, epic: Epic) -> List<Action> {
     :apply(:dismiss, actor) => [:dismiss(actor)]
     :apply(:distract, actor) => [:distract(actor)]
     :cast(actor, part) => [:choose(actor, part)]
+    :throw(actor, direction) => [:throw(actor, direction)]
     else => []
   }
 }

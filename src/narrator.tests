@@ -1,4 +1,5 @@
 import random
+import ./map { Direction }
 import ./plays
 
 test "the quest goes on without you" {
@@ -96,8 +97,9 @@ test "the rest of the cast stand by for a scene that's short, so the right part 
 }
 
 // A plain model of who can be had for a part if you stand by until the curtain, best first. It
-// counts anyone whose distraction will wear off in time.
-fn to_be_had(world: World, scene: Scene, part: Part) -> List<Performer> {
+// counts anyone whose distraction will wear off in time. Someone who's been thrown in this turn has
+// had their road for it.
+fn to_be_had(world: World, scene: Scene, part: Part, thrown: Actor? = none) -> List<Performer> {
   has_offered = world.player.volunteered_for == scene and world.player.place == scene.stage
   var performers: List<Performer> = if has_offered and part is :hero { [:you] } else { [] }
   for actor in plot.talent_for(part) {
@@ -105,7 +107,9 @@ fn to_be_had(world: World, scene: Scene, part: Part) -> List<Performer> {
     if hold.is_carried or world.career_of(actor) is not :working { continue }
     if hold.is_friend and world.choice_for(part) != actor { continue }
     if hold.is_friend and world.place_of(actor) != scene.stage { continue }
-    arrival = max(world.now, hold.distracted_until) + distance(world.place_of(actor), scene.stage)
+    on_the_ground = if thrown == actor { world.now + 1 } else { world.now }
+    arrival =
+      max(on_the_ground, hold.distracted_until) + distance(world.place_of(actor), scene.stage)
     if arrival <= clock.curtain(scene) { performers.push(:actor(actor)) }
   }
 
@@ -179,6 +183,7 @@ test "a scene that's short isn't lost because one stand-by was called for two pa
 fn kindnesses(world: World, scene: Scene) -> List<Action> {
   actions = [Action.volunteer(scene), :walk(world.player.place.toward(scene.stage))]
     + Actor.all.flat_map(actor => [Action.put_down(actor), :dismiss(actor)])
+    + world.carried().flat_map(actor => Direction.all.map(way => Action.throw(actor, way)))
   actions.filter(action => world.refusal(action) is none)
 }
 
@@ -198,8 +203,10 @@ fn expect_best_cast_after_relenting(epic: Epic, edit rng: random.Rng) {
     if action is :dismiss(friend) and is_counted_on(later.world, scene, friend) { in_time.clear() }
     var world = copy later.world
     world.act(action)
+    thrown: Actor? = if action is :throw(actor, _) { actor } else { none }
     for part in scene.parts {
-      in_time.append(to_be_had(world, scene, part).map(performer => Role { part, performer }))
+      in_time.append(to_be_had(world, scene, part, thrown)
+        .map(performer => Role { part, performer }))
     }
 
     later.take_turn(action)
@@ -239,7 +246,9 @@ test "a friend plays no part but the one that you chose, and is never moved to p
     scene = before.next_scene() else panic("a turn was taken")
     for friend in after.world.friends() {
       place = after.world.place_of(friend)
-      expect place == before.world.place_of(friend) or action == :walk(place)
+      expect place == before.world.place_of(friend)
+        or action == :walk(place)
+        or (action is :throw(thrown, _) and thrown == friend)
       for role in after.casting_of(scene).roles(scene) {
         if role.performer == :actor(friend) {
           expect after.world.choice_for(role.part) == friend and place == scene.stage
@@ -335,4 +344,29 @@ test "someone whom you throw off the stage doesn't walk back in the same turn" {
   epic = with_turns_left(sword_in_the_tower[..2], 1, :gift, :throw(:sword, :north))
   expect epic.world.place_of(:sword) == :wood
   expect epic.record.last() == :cast([:actor(:ostrich), :actor(:naiad), :actor(:baguette)])
+}
+
+test "on a day of throwing, the best cast to be had plays whether you stand by or relent" (
+  seed: u32,
+) {
+  var rng = random.new(seed)
+  _ = plays.throw_at_random(seed, (_, _, epic) => {
+    expect_best_cast_plays(epic)
+    expect_best_cast_after_relenting(epic, edit rng)
+  })
+}
+
+test "a throw takes one actor one road that way, and changes nothing else of yours" (seed: u32) {
+  _ = plays.throw_at_random(seed, (before, action, after) => {
+    :throw(thrown, direction) = action else return
+    (was, now) = (before.world, after.world)
+    expect now.player.place == was.player.place and now.player.choices == was.player.choices
+    expect was.player.place.neighbor(direction) == now.place_of(thrown)
+    expect now.carried() == was.carried().filter(actor => actor != thrown)
+    expect now.friends() == was.friends()
+    for actor in Actor.all {
+      expect now.hold_on(actor).distracted_until == was.hold_on(actor).distracted_until
+      expect distance(was.place_of(actor), now.place_of(actor)) <= 1
+    }
+  })
 }

@@ -194,22 +194,28 @@ fn named_in(news: Str, start: Str, end: Str) -> List<Actor> {
   )
 }
 
+fn expect_traffic_told(before: Epic, action: Action, after: Epic) {
+  if action is :walk(_) { return }
+  scene = before.next_scene() else panic("a turn was taken")
+  here = after.world.player.place
+  moved = Actor.all.filter(actor => before.world.place_of(actor) != after.world.place_of(actor))
+  thrown: Actor? = if action is :throw(actor, _) { actor } else { none }
+  left = moved.filter(actor => before.world.place_of(actor) == here and thrown != actor)
+  news = news_between(before, after)
+  expect named_in(news, "Enter ", "") == moved.filter(actor => after.world.place_of(actor) == here)
+  expect named_in(news, "Ex", "") == left
+  expect named_in(news, "Ex", ", for lunch")
+    == left.filter(actor => before.world.career_of(actor) is :lunching)
+  expect named_in(news, "Ex", ", for the {scene.stage.name}")
+    == left.filter(actor => before.world.career_of(actor) is :working)
+}
+
 test "if you stay put, you see just who comes and goes, and what they leave for" (seed: u32) {
-  _ = plays.sabotage_at_random(seed, (before, action, after) => {
-    if action is :walk(_) { return }
-    scene = before.next_scene() else panic("a turn was taken")
-    here = after.world.player.place
-    moved = Actor.all.filter(actor => before.world.place_of(actor) != after.world.place_of(actor))
-    left = moved.filter(actor => before.world.place_of(actor) == here)
-    news = news_between(before, after)
-    expect named_in(news, "Enter ", "")
-      == moved.filter(actor => after.world.place_of(actor) == here)
-    expect named_in(news, "Ex", "") == left
-    expect named_in(news, "Ex", ", for lunch")
-      == left.filter(actor => before.world.career_of(actor) is :lunching)
-    expect named_in(news, "Ex", ", for the {scene.stage.name}")
-      == left.filter(actor => before.world.career_of(actor) is :working)
-  })
+  _ = plays.sabotage_at_random(seed, expect_traffic_told)
+}
+
+test "on a day of throwing, you see every exit but those that you throw" (seed: u32) {
+  _ = plays.throw_at_random(seed, expect_traffic_told)
 }
 
 test "you hear that a distraction is over ninety minutes after you last caused it" (seed: u32) {

@@ -1,6 +1,7 @@
 // Helpers for tests that play the epic.
 import random
 import ./callsheet
+import ./clock
 import ./map { Direction }
 import ./narrator { Epic }
 import ./plot { Part, Scene }
@@ -42,6 +43,10 @@ fn legal_actions(epic: Epic, may_cast: Bool) -> List<Action> {
       :dismiss(actor),
       :distract(actor),
     ])
+    if epic.world.hold_on(actor).is_carried {
+      actions.append(Direction.all.map(direction => Action.throw(actor, direction)))
+    }
+
     if may_cast {
       actions.append(Part.all.map(part => Action.choose(actor, part)))
     }
@@ -139,9 +144,37 @@ pub fn direct_at_random(seed: u32, check: fn(Epic, Action, Epic)) -> Epic {
 fn is_direction(world: World, scene: Scene, action: Action) -> Bool {
   match action {
     :choose(actor, part) => scene.parts.has(part) and not world.is_chosen(actor)
-    :carry(actor) | :put_down(actor) => scene.parts.any(part => plot.is_able(:actor(actor), part))
+    :carry(actor) | :put_down(actor) | :throw(actor, _) =>
+      scene.parts.any(part => plot.is_able(:actor(actor), part))
     else => courts_a_choice(world, action) and action is not :choose(_, _)
   }
+}
+
+// Plays a day as a heckler who picks up small things, and throws them about in the last half hour
+// before a curtain. Shows each turn to `check`, as `play_at_random` does.
+pub fn throw_at_random(seed: u32, check: fn(Epic, Action, Epic)) -> Epic {
+  var epic = Epic.new(), rng = random.new(seed)
+  while epic.next_scene() is some(scene) {
+    before = copy epic
+    is_late = clock.curtain(scene) - epic.world.now <= 3
+    actions = legal_actions(epic, may_cast: true).filter(action => match action {
+      :throw(_, _) => is_late
+      :carry(actor) | :befriend(actor) | :choose(actor, _) =>
+        actor.bulk == 1 and is_direction(epic.world, scene, action)
+      else => false
+    })
+
+    action = if rng.below(2) == 0 and rng.choice(actions) is some(step) {
+      step
+    } else {
+      heckle(epic.world, scene)
+    }
+
+    epic.take_turn(action)
+    check(before, action, epic)
+  }
+
+  epic
 }
 
 // Finds out whether the next scene would be played, by waiting for its curtain.
