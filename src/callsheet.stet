@@ -29,8 +29,14 @@ pub spec fn may_play(world: World, scene: Scene, part: Part, performer: Performe
       and friendship_allows(world, scene, part, actor)
       and world.career_of(actor) is :working
       and world.hold_on(actor).distracted_until <= world.now
-      and world.now + distance(world.place_of(actor), scene.stage) <= clock.curtain(scene)
+      and on_the_ground(world, actor) + distance(world.place_of(actor), scene.stage)
+        <= clock.curtain(scene)
   }
+}
+
+// Someone whom you throw spends that turn in the air.
+spec fn on_the_ground(world: World, actor: Actor) -> Int {
+  if world.just_thrown == actor { world.now + 1 } else { world.now }
 }
 
 // A friend only plays the part that you chose for them, and only if they're at the stage already.
@@ -50,7 +56,7 @@ pub spec fn is_fair(world: World, scene: Scene, cast: [Performer]) -> Bool {
 pub spec fn may_yet_play(world: World, scene: Scene, part: Part, performer: Performer) -> Bool {
   :actor(actor) = performer else return may_play(world, scene, part, performer)
   hold = world.hold_on(actor)
-  sets_out = max(world.now, hold.distracted_until)
+  sets_out = max(on_the_ground(world, actor), hold.distracted_until)
   plot.is_able(performer, part)
     and not hold.is_carried
     and friendship_allows(world, scene, part, actor)

@@ -1,7 +1,7 @@
 // Runs the epic: sends the cast toward the next scene, and plays or drops it on the hour.
 import ./callsheet { Casting, Role }
 import ./clock
-import ./map { Place, distance }
+import ./map { Direction, Place, distance }
 import ./plot { Part, Scene }
 import ./troupe { Actor, Performer }
 import ./world as stage { Action, Career, World }
@@ -52,6 +52,12 @@ pub fn Epic.take_turn(edit self, action: Action) {
   claim distance(old @world.player.place, @world.player.place) <= 1
   claim stage.nobody_outruns_you(old @world, @world)
   claim is_only_your_doing(action, old @world, @world)
+  claim if succeeds and action is :throw(actor, direction) {
+    is_clean_throw(actor, direction, old @world, @world)
+  }
+
+  // A throw only holds someone up in the turn that it's made.
+  claim if succeeds { @world.just_thrown is none }
 
   claim if succeeds and (old self).next_scene() is some(scene) {
     is_directed_fairly((old @world).just_after(action), @world, scene)
@@ -109,33 +115,56 @@ spec fn is_only_your_doing(action: Action, before: World, after: World) -> Bool 
   (after.player.place == before.player.place or action == :walk(after.player.place))
     and (after.player.volunteered_for == before.player.volunteered_for or action is :volunteer(_))
     and every actor: Actor {
-      is_still_held(action, actor, before, after) and is_where_you_left_them(actor, before, after)
+      is_still_held(action, actor, before, after)
+        and is_where_you_left_them(action, actor, before, after)
     }
 }
 
 spec fn is_still_held(action: Action, actor: Actor, before: World, after: World) -> Bool {
   was = before.hold_on(actor)
   now = after.hold_on(actor)
-  (not was.is_carried or now.is_carried or action == :put_down(actor))
+  (not was.is_carried
+      or now.is_carried
+      or action == :put_down(actor)
+      or stage.throws(action, actor))
     and (not was.is_friend or now.is_friend or action == :dismiss(actor))
     and (now.distracted_until == was.distracted_until or action == :distract(actor))
 }
 
 // Whoever you carry is where you are, and so is a friend with legs. Anyone else whom you hold stays
-// where they are.
-spec fn is_where_you_left_them(actor: Actor, before: World, after: World) -> Bool {
+// where they are, unless you throw them.
+spec fn is_where_you_left_them(action: Action, actor: Actor, before: World, after: World) -> Bool {
   hold = after.hold_on(actor)
   if hold.is_carried or (hold.is_friend and actor.kind is :creature) {
     after.place_of(actor) == after.player.place
   } else if hold.is_friend or after.now <= hold.distracted_until {
-    after.place_of(actor) == before.place_of(actor)
+    after.place_of(actor) == before.place_of(actor) or stage.throws(action, actor)
   } else {
     true
   }
 }
 
+// The turn ends with the one that you threw a single road away, in the direction that you gave.
+// Nobody else has left your arms, you haven't moved, and every friendship, distraction and choice
+// is as it was.
+spec fn is_clean_throw(thrown: Actor, direction: Direction, before: World, after: World) -> Bool {
+  from = before.player.place
+  landing = after.place_of(thrown)
+  landing.row == from.row + direction.rows
+    and landing.column == from.column + direction.columns
+    and after.player.place == from
+    and after.player.choices == before.player.choices
+    and every actor: Actor {
+      was = before.hold_on(actor)
+      now = after.hold_on(actor)
+      now.is_carried == (was.is_carried and actor != thrown)
+        and now.is_friend == was.is_friend
+        and now.distracted_until == was.distracted_until
+    }
+}
+
 // Those who are called go one road toward the stage, those who are free to go to lunch go toward
-// the inn, and nobody else moves.
+// the inn, and nobody else moves. Someone who has just been thrown has had their road already.
 spec fn is_directed_fairly(before: World, after: World, scene: Scene) -> Bool {
   any call: List<Performer> {
     callsheet.is_right_call(before, scene, call) and every actor: Actor {
@@ -146,6 +175,7 @@ spec fn is_directed_fairly(before: World, after: World, scene: Scene) -> Bool {
 
 spec fn next_place(world: World, scene: Scene, call: [Performer], actor: Actor) -> Place {
   place = world.place_of(actor)
+  if world.just_thrown == actor { return place }
   if call.has(:actor(actor)) { return place.toward(scene.stage) }
   if world.career_of(actor) is :lunching and world.is_free(actor) {
     place.toward(:inn)
@@ -242,6 +272,7 @@ fn Epic.narrate(edit self) {
   proved require @world.now < clock.closing
   claim stage.leaves_you_alone(old @world, @world)
   claim @world.now == old @world.now + 1 and stage.nobody_outruns_you(old @world, @world)
+  claim @world.just_thrown is none
   claim every actor: Actor {
     @world.career_of(actor) == stage.career_next_turn(old @world, actor)
   }

@@ -210,9 +210,13 @@ pub fn World.act(edit self, action: Action) {
   claim if succeeds { is_all_you_did(action, old self, self) }
   claim @now == old @now and nobody_outruns_you(old self, self)
   claim @careers == old @careers
+  claim @just_thrown
+    == if succeeds and action is :throw(actor, _) { actor } else { old @just_thrown }
   claim every actor: Actor {
     is_brought = succeeds and comes_along(actor, @hold_on(actor))
-    @place_of(actor) == if is_brought { @player.place } else { (old self).place_of(actor) }
+    if not (succeeds and throws(action, actor)) {
+      @place_of(actor) == if is_brought { @player.place } else { (old self).place_of(actor) }
+    }
   }
 
   if @refusal(action) is some(refusal) { fail refusal }
@@ -241,6 +245,10 @@ pub spec fn World.just_after(self, action: Action) -> World {
   var world = self
   world.act(action) catch _ {}
   world
+}
+
+pub spec fn throws(action: Action, actor: Actor) -> Bool {
+  action is :throw(thrown, _) and thrown == actor
 }
 
 // Whether the world shows that you took this action.
@@ -291,7 +299,8 @@ spec fn is_held_as_you_chose(action: Action, actor: Actor, before: World, after:
   was = before.hold_on(actor)
   now = after.hold_on(actor)
   until = if action == :distract(actor) { before.now + 9 } else { was.distracted_until }
-  now.is_carried == (action == :carry(actor) or (was.is_carried and action != :put_down(actor)))
+  is_let_go = action == :put_down(actor) or throws(action, actor)
+  now.is_carried == (action == :carry(actor) or (was.is_carried and not is_let_go))
     and now.is_friend
       == (action == :befriend(actor) or (was.is_friend and action != :dismiss(actor)))
     and now.distracted_until == until
@@ -308,6 +317,8 @@ fn World.walk(edit self, place: Place) {
 }
 
 fn World.throw(edit self, actor: Actor, direction: Direction) {
+  proved require is_allowed(:throw(actor, direction), self)
+
   landing = @player.place.neighbor(direction) else panic("a throw with no road is refused")
   @player.holds[Int(actor)].is_carried = false
   @places[Int(actor)] = landing
@@ -325,7 +336,7 @@ pub spec fn career_on_resigning(world: World, actor: Actor) -> Career {
 }
 
 pub fn World.resign(edit self, actor: Actor) {
-  claim @now == old @now and @places == old @places
+  claim @now == old @now and @places == old @places and @just_thrown == old @just_thrown
   claim every other: Actor {
     @career_of(other)
       == if other == actor { career_on_resigning(self, actor) } else { (old self).career_of(other) }
@@ -345,8 +356,11 @@ pub fn World.pass_turn(edit self, goal_of: fn(Actor) -> Place) {
   proved require @now < clock.closing
   claim @now == old @now + 1 and nobody_outruns_you(old self, self)
   claim every actor: Actor { @career_of(actor) == career_next_turn(old self, actor) }
+  claim @just_thrown is none
   claim every actor: Actor {
-    if (old self).is_free(actor) {
+    if old @just_thrown == actor {
+      @place_of(actor) == (old self).place_of(actor)
+    } else if (old self).is_free(actor) {
       @place_of(actor) == (old self).place_of(actor).toward(goal_of(actor))
     }
   }
