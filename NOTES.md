@@ -43,7 +43,7 @@
 - A distraction lasts ninety minutes from the last time that you caused it.
 - Your arms hold four units. Small things are one, people and large props are two, the ostrich is
   three, and the troll and the dragon are four.
-- A throw is a DROP one road away, and takes a turn. The news doesn't give it as an exit.
+- The news doesn't give a throw as an exit, and the credits don't list it.
 - THROW takes just a name and then a direction, or its first letter. Any other THROW line gets a
   hint, even "throw the goose to the north".
 - THROW is refused for the first of these: you aren't carrying them, they take up more than one

@@ -51,6 +51,19 @@ them. `cast` alone still means `who`.
 `look PART` shows who's in line for a part, with your choice first. `inventory` lists your choices,
 and the credits list everyone that you ever chose.
 
+## Throwing
+
+    printf '%s\n' 'go market' 'carry turnip' 'throw turnip north' | tmp/main
+
+`throw NAME north` is `drop`, one road away, and takes a turn. East, south and west work too, as do
+their first letters. You stay where you are. You have to be carrying them, they have to take up just
+one unit of your arms, they can't be a friend with legs, and there has to be a road that way.
+
+- A friend, a choice or someone distracted is still that when they land.
+- The narrator can cast them at once, so you can throw someone onto the stage as the curtain rises.
+- Nobody travels faster than you do, so the throw is their one road for that turn. If they're cast
+  and land short of the stage, they set out in the next.
+
 ## What's proved
 
 These hold for every turn, whatever you do in it (`take_turn`, in src/narrator.stet):
@@ -61,7 +74,10 @@ These hold for every turn, whatever you do in it (`take_turn`, in src/narrator.s
 - You're only ever in a scene that you offered to be in.
 - Whoever you carry or befriend stays yours until you let them go, and a distraction runs its full
   ninety minutes. Those you carry, and friends with legs, are always where you are. Anyone else whom
-  you hold doesn't move.
+  you hold doesn't move, unless you throw them.
+- After a turn in which you throw someone, they're one road away in the direction that you gave, and
+  nobody else has left your arms. You haven't moved, and every friendship, distraction and choice is
+  as it was.
 - Everyone in a scene is free, on its stage, and listed in src/plot.stet as able to play their
   role. Nobody has two roles in it. A friend counts as free only for the part that you chose for
   them, and is never moved to play it.
@@ -69,7 +85,8 @@ These hold for every turn, whatever you do in it (`take_turn`, in src/narrator.s
 - If the next scene can be cast as things stand, its best cast walks toward the stage. If it's
   short, only those who could play in it do. Either way, that includes each of your choices who's
   free and near enough to play their part in it, unless you've taken that part. Those who have
-  resigned walk to lunch, unless you've held them since. The narrator moves nobody else.
+  resigned walk to lunch, unless you've held them since. The narrator moves nobody else, and nobody
+  in the turn in which you throw them.
 - The narrator never loses a scene. If a cast could reach the stage in time once you have acted,
   counting those whose distractions will wear off, then one still can after the turn. So if you
   stand by, that scene is played.
@@ -85,9 +102,10 @@ These hold for every turn, whatever you do in it (`take_turn`, in src/narrator.s
 - Each scene is played or dropped on its hour, and its record never changes afterward. No turn is
   taken after the day ends.
 
-A command only takes actions of the kind that it asks for, only meddles with or casts the actor that
-it names, only casts them in the part that it names, and only offers you for the next scene. One
-that isn't understood changes nothing (src/game.stet).
+A command only takes actions of the kind that it asks for, and only meddles with, throws or casts
+the actor that it names. It only throws them the way that it says, only casts them in the part that
+it names, and only offers you for the next scene. One that isn't understood changes nothing
+(src/game.stet).
 
 A line whose one word is QUIT finishes the day, and no other line takes more than seventy minutes.
 Splitting a line into words, which ignores capitals, punctuation and words such as "please", is only
@@ -103,8 +121,8 @@ src/troupe.stet as given. They don't show that the program never panics.
 ## What's only tested
 
 - That your typing becomes the right command. Short lines of a verb and its small words are all
-  checked against a list of those that may meddle, cast, perform or quit.
-- Which reason you're given when CAST is refused.
+  checked against a list of those that may meddle, throw, cast, perform or quit.
+- Which reason you're given when CAST or THROW is refused.
 - That a command is carried out at all, how many turns it takes, and which way it walks. Random days
   are compared with a model.
 - That if you stand by, the cast that plays is the best that could have been had, counting those who
@@ -118,6 +136,6 @@ src/troupe.stet as given. They don't show that the program never panics.
 - Who is said to have done what. Each scene's story and verse are checked against a hand-written
   list of deeds, for every cast that's able to play it.
 - The other printed words. Random days check that every scene, drop, recast and resignation is
-  reported, as is each entrance and exit that you stay to see. They also check that the billing, the
-  toast and the credits, including whom you befriended, distracted, carried and cast, match what
-  happened.
+  reported, as is each entrance and exit that you stay to see, apart from a throw. They also check
+  that the billing, the toast and the credits, including whom you befriended, distracted, carried
+  and cast, match what happened.

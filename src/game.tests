@@ -356,6 +356,12 @@ test "the help explains casting, and names every part" {
   expect answer.contains("hero, steed, mentor, lady, blade, beast, captive, keeper and diadem")
 }
 
+test "the help explains throwing" {
+  answer = play(["help"]).1
+  expect answer.contains("throw NAME north DROP a small thing one road away")
+  expect answer.contains("they travel no further in those ten minutes")
+}
+
 // Expects the line to get this reply after those before it, and to change nothing.
 fn expect_refused(setup: List<Str>, line: Str, reply: Str) {
   expect paragraphs(setup + [line])[0] == reply

@@ -37,6 +37,10 @@ const commands_explained: [(Str, Str)] = [
     "carry NAME",
     "They can't be cast until you DROP them. Your arms hold four small things, two people or one dragon.",
   ),
+  (
+    "throw NAME north",
+    "DROP a small thing one road away, unless it's a friend with legs. East, south and west work too, as do N, E, S and W.",
+  ),
   ("cast NAME as PART", "Make someone who's here your choice for a part that they can play."),
   ("perform", "On the next scene's stage, wait for the curtain and play the Hero."),
   ("wait, nap", "Let ten minutes pass, or all the time until the next scene."),
@@ -63,7 +67,10 @@ pub fn help(edit page: Page) {
   page.say(
     "The narrator never moves a friend, so a friend has to be at the stage to play. A choice is an understudy unless the part was written for them, and the original cast may resign over it, friends included."
   )
-  page.say("Meddling and casting take ten minutes. Looking and talking take none.")
+  page.say(
+    "Whoever you throw is still your friend, your choice or distracted when they land. If they're free, they can be cast at once, but they travel no further in those ten minutes."
+  )
+  page.say("Meddling, throwing and casting take ten minutes. Looking and talking take none.")
 }
 
 pub table confused(confusion: Confusion) -> Str {

@@ -54,6 +54,17 @@ expect_text 'You cast the hedgehog and the turnip'
 expect_text 'Say CAST NAME AS PART.'
 expect_text 'In line for the Hero:'
 
+# The throwing example in README.md, and then a THROW of 10 MB.
+{
+  printf '%s\n' 'go market' 'carry turnip' 'Throw the turnip north!' 'look turnip'
+  printf 'throw turnip '
+  yes north | head -c 10000000 | tr '\n' ' '
+  echo
+} | "$PROGRAM" > out
+expect_text 'You throw the turnip north. There is a distant complaint from the castle.'
+expect_text 'The turnip is at the castle.'
+expect_text 'Say THROW NAME NORTH, EAST, SOUTH or WEST.'
+
 # Bytes that aren't text, a line of 20 MB, and a great many lines.
 {
   printf '\377\376\033[2J\000\n'
