@@ -66,11 +66,18 @@ one unit of your arms, they can't be a friend with legs, and there has to be a r
 
 ## What's proved
 
-These hold for every turn, whatever you do in it (`take_turn`, in src/narrator.stet):
+The proofs are about what happens in the game. They don't cover the words that are printed, or how
+any line but QUIT is read. They take as given the map, the times of the curtains, and the facts
+about each scene, part and actor in src/plot.stet and src/troupe.stet. They don't show that the
+program never panics.
 
-- A turn holds your one action and no other. Your place, pies, holds, choices, offer to play the
-  Hero and list of deeds change by just that. It's refused only if it isn't allowed, and then
-  nothing changes. Nobody is your choice for two parts.
+Below, you "hold" anyone who's in your arms, your friend or distracted, and a scene is "short" if
+its parts can't all be filled. These are true of every turn, whatever you do in it (`take_turn`, in
+src/narrator.stet):
+
+- You take one action, and nothing else changes your place, your pies, whom you carry, befriend,
+  distract or choose, or your offer to play the Hero. An action is refused only if it isn't allowed,
+  and then nothing changes. Nobody is your choice for two parts.
 - You're only ever in a scene that you offered to be in.
 - Whoever you carry or befriend stays yours until you let them go, and a distraction runs its full
   ninety minutes. Those you carry, and friends with legs, are always where you are. Anyone else whom
@@ -89,7 +96,7 @@ These hold for every turn, whatever you do in it (`take_turn`, in src/narrator.s
   in the turn in which you throw them.
 - The narrator never loses a scene. If a cast could reach the stage in time once you have acted,
   counting those whose distractions will wear off, then one still can after the turn. So if you
-  stand by, that scene is played.
+  only wait, that scene is played.
 - The forecast that's worked out for the next scene, that it will be played or dropped, comes true
   if you only wait. Waiting never changes it.
 - At the curtain, you're the Hero if you offered and are there. Each of your choices who's free and
@@ -102,9 +109,9 @@ These hold for every turn, whatever you do in it (`take_turn`, in src/narrator.s
 - Each scene is played or dropped on its hour, and its record never changes afterward. No turn is
   taken after the day ends.
 
-A command only takes actions of the kind that it asks for, and only meddles with, throws or casts
-the actor that it names. It only throws them the way that it says, only casts them in the part that
-it names, and only offers you for the next scene. One that isn't understood changes nothing
+Once a line has been read as a command, you do nothing but the kind of thing that it asks for. You
+meddle with, throw or cast only the one that it names, and only in the direction or part that it
+gives. PERFORM only offers you for the next scene. A line that isn't understood changes nothing
 (src/game.stet).
 
 A line whose one word is QUIT finishes the day, and no other line takes more than seventy minutes.
@@ -114,10 +121,6 @@ tested.
 The credits that are worked out for each performer are exactly the parts and scenes in the record,
 once each (src/credits.stet).
 
-Apart from QUIT, the proofs begin once a line has been parsed. They stop before anything is put into
-words, and take the map, the times of the curtains and the tables in src/plot.stet and
-src/troupe.stet as given. They don't show that the program never panics.
-
 ## What's only tested
 
 - That your typing becomes the right command. Short lines of a verb and its small words are all
@@ -125,8 +128,8 @@ src/troupe.stet as given. They don't show that the program never panics.
 - Which reason you're given when CAST or THROW is refused.
 - That a command is carried out at all, how many turns it takes, and which way it walks. Random days
   are compared with a model.
-- That if you stand by, the cast that plays is the best that could have been had, counting those who
-  come free and putting your choices first. That it's the best of those on the stage is proved.
+- That if you only wait, the cast that plays is the best that could have been had, counting those
+  who come free and putting your choices first. That it's the best of those on the stage is proved.
 - Just who stands by for a short scene. That's compared with a model, on generated shortlists.
 - That the stand-bys for a short scene are also enough if you later let someone go, or turn up
   yourself. This is tested on generated shortlists and on random days. The exception is a friend who
