@@ -49,3 +49,45 @@ with these lines, which leave nobody free to play the Blade:
 - No input, CR LF, a byte-order mark, bytes that aren't text, no final newline, a line of 100 MB,
   20,000 lines, and the program piped into itself. Each reached the ballad, and the longest line
   took under a second.
+
+## 2027-01-07, a second look, at the printed words and the terminal
+
+The program hasn't changed since the review above, so its bug and its three questions still stand.
+
+### Bug, a small one: the Rescue calls you "them"
+
+    printf '%s\n' nap nap nap nap nap nap nap 'go tower' perform | tmp/main
+
+- **The right answer:** "the two of you", or words that fit any Hero. The sentence is about you.
+- **What it did:** "You scaled the tower where the prince was languishing, and the two of them rode
+  into the sunset on the ostrich, as far as the backcloth."
+
+Everyone who plays the epic exactly as written sees it. The cast, ballad and credits are right.
+
+### For the owner to decide
+
+1. **A friend's distraction is hidden.** After `befriend ostrich`, `cast ostrich as hero`, `nap`,
+   `go wood` and `distract ostrich`, she's on the stage and can't play until 1:50. But `look hero`
+   says "the ostrich (your friend), the squire (cast as the Hero)" and "Your choice is the ostrich."
+   Only the reply to DISTRACT gave the time, and nothing that you can look at says why she's passed
+   over. She looks ready to play, as a resigned friend did before the last ticket.
+2. **Some lines that may be questions set you walking.** As the first line of the day, `find crown`
+   or `castle?` walks you three roads, and Scene I is played without you. `where crown` takes no
+   time. FIND and a place's name alone aren't in HELP, README.md or NOTES.md, and there's no undo.
+
+### What was tried, and found right
+- 3,000 random days, reading the printed text alone, with about 27,000 scenes and 169 drops.
+  - The cast that the news leads you to expect matched PLOT, the labels, the story and the verse.
+  - So did the resignations, the percentage, who was "last seen" in a part, the toast, your own
+    verse, your choices in INVENTORY, and the order in LOOK PART.
+  - Each entrance and exit that you stayed to see was reported, and no line was over 78 columns.
+  - Looking never changed the ending, and QUIT gave the same ending as napping all day.
+- A rule that README.md says is only tested: if you only wait, the best cast that could be had
+  plays. It held for 5,436 NAPs and PERFORMs against brute force. In 254 of them, the best cast had
+  someone who was still distracted.
+- Two of README.md's challenges can be met: the epic exactly as written, and marrying the hedgehog
+  to the turnip.
+- A real terminal, with Ctrl-D, Ctrl-C, an arrow key and pasted lines. A pipe that's fed half a line
+  at a time, blocking or not. Each prompt came before the program waited.
+- A closed input, a folder as input, a full disk as output, and a stray argument. Each got a message
+  on standard error.
