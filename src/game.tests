@@ -501,6 +501,37 @@ test "someone who has resigned stays where they land" {
   expect play(lines + ["quit"]).0.epic.world.place_of(:sword) == :wood
 }
 
+const walk_hint = "To walk there, say GO PLACE. MAP shows where it is."
+
+test "naming a place gets a hint, and takes no time" {
+  expect_refused([], each("castle", "castle?", "to the pub", "racecourse"), walk_hint)
+}
+
+test "finding someone says where they are, and takes no time" {
+  expect_refused(
+    [],
+    each("find crown", "Find the crown."),
+    "The crown is at the castle. Able to play: the Diadem of Ages.",
+  )
+  expect_refused([], "find hero", paragraphs(["look hero"])[0])
+}
+
+test "a verb for walking or a direction still walks you there, even as a question" {
+  (line, place) = each(
+    ("north", Place.bridge),
+    ("north?", Place.bridge),
+    ("to the north", Place.bridge),
+    ("visit market", Place.market),
+    ("go crown", Place.castle),
+    ("go castle?", Place.castle),
+    ("walk to the pub", Place.inn),
+    ("run cave", Place.cave),
+    ("wander into the forest", Place.wood),
+    ("lunch?", Place.inn),
+  )
+  expect play([line]).0.epic.world.player.place == place
+}
+
 fn random_line(edit rng: random.Rng, game: Game) -> Text {
   here = Actor.all.filter(actor => game.epic.world.is_here(actor))
   actor = (rng.choice(here) else :dragon).name
