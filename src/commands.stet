@@ -51,8 +51,19 @@ const typed_titles = Part.all.map(part => typed_words(part.title))
 
 pub spec fn says_quit(line: Str) -> Bool { typed_words(line).join(" ") == "quit" }
 
+// Whether the line begins with a verb for walking, is a direction, or asks for lunch.
+pub spec fn asks_to_walk(line: Str) -> Bool {
+  words = typed_words(line).filter(word => not particles.has(word))
+  phrase = words.join(" ")
+  (words is [first, ..] and first is "go" | "walk" | "run" | "visit" | "wander")
+    or phrase is "north" | "east" | "south" | "west" | "n" | "e" | "s" | "w"
+    or phrase is "lunch" | "eat" | "go lunch" | "eat lunch" | "have lunch" | "get lunch"
+      | "get pies"
+}
+
 pub fn parse(line: Str) -> Command {
   claim (succeeds and result is :quit) == says_quit(line)
+  claim if succeeds and result is :go(_) | :head(_) | :seek(_) | :lunch { asks_to_walk(line) }
 
   typed = typed_words(line)
   if exact_phrase(typed.join(" ")) is some(command) { return command }

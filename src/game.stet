@@ -39,6 +39,9 @@ pub fn Game.respond(edit self, line: Str) -> Page {
     @epic == old @epic
   }
 
+  // You stay where you are unless the line asks to walk.
+  claim @epic.world.player.place == old @epic.world.player.place or commands.asks_to_walk(line)
+
   // Only QUIT skips the rest of the day. The longest other command is lunch from four roads away.
   claim if commands.says_quit(line) {
     @is_over()
@@ -91,6 +94,8 @@ fn Game.sign_off(self, edit page: Page) {
 
 fn Game.obey(edit self, command: Command, edit page: Page) {
   claim did_only_as_told(command, old @epic, @epic)
+  claim @epic.world.player.place == old @epic.world.player.place
+    or command is :go(_) | :head(_) | :seek(_) | :lunch
   claim if command is :quit { @is_over() } else { @epic.world.now <= old @epic.world.now + 7 }
 
   scene = @epic.next_scene() else panic("the game is over")
