@@ -4,6 +4,10 @@
 - May the narrator move someone in the turn in which I throw them, as after a DROP? We say no: that
   would be two roads in ten minutes, which breaks rule 4. They can be cast at once, and play at once
   if they land on the stage, but they set out for anywhere else a turn later.
+- Is "to the north" a direction alone, or a walk with no verb? We say that it's a direction, so it
+  walks.
+- What does the name of the place where I am get, with no verb? We give the same hint as for any
+  other place. GO with that name says that I'm already there.
 
 ## Rules that must always hold
 1. The narrator never makes me do anything. I move only when I say so, and I'm in a scene only if I
@@ -28,6 +32,7 @@
 11. A friend plays no part but the one that I chose for them, and is never moved to play it.
 12. I throw only the one that I named, and only the way that I said.
 13. A throw never moves me, or ends a friendship, a distraction or a choice.
+14. I walk only on a line that has a verb for walking, is a direction, or asks for lunch.
 
 ## Other rules that a player would notice
 - The day runs from 11:30 to 8:00 in turns of ten minutes, with a scene on each hour from noon. You
@@ -69,8 +74,9 @@
 - A friend who resigns is held already, so they don't go to the inn, however soon you dismiss them.
 - The labels "in your arms", "your friend" and "distracted until" end with ", resigned" for someone
   who has.
-- LOOK PART has all the forms of LOOK NAME, including WHERE and the part by itself. A line that
-  names both an actor and a part looks at the actor, unless it's the part "with" or "about" them.
+- LOOK PART has all the forms of LOOK NAME, including WHERE, FIND and the part by itself. A line
+  that names both an actor and a part looks at the actor, unless it's the part "with" or "about"
+  them. WHERE and FIND don't take a place.
 - Anyone else who has no role stays where they are.
 - BALLAD, EXIT and Q take no time and change nothing. BALLAD points you to PLOT, and the other two
   to GO and QUIT.

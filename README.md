@@ -21,6 +21,10 @@ Type one command on each line. `help` lists them, and these are enough to start:
     The narrator's pencil scratches: the Hero passes from the ostrich to the
     squire.
 
+You only walk if you say `go`, `walk`, `run`, `visit` or `wander`, give a direction, or ask for
+lunch. A place by itself gets a hint, and `find crown`, like `where crown`, just says where it is.
+But a command with a question mark is still a command, so `go castle?` and `north?` set you walking.
+
 There's no luck in it, so a list of commands always plays the same day:
 
     printf 'carry ostrich\nlunch\nquit\n' | tmp/main
@@ -66,10 +70,10 @@ one unit of your arms, they can't be a friend with legs, and there has to be a r
 
 ## What's proved
 
-The proofs are about what happens in the game. They don't cover the words that are printed, or how
-any line but QUIT is read. They take as given the map, the times of the curtains, and the facts
-about each scene, part and actor in src/plot.stet and src/troupe.stet. They don't show that the
-program never panics.
+The proofs are about what happens in the game. They don't cover the words that are printed, or how a
+line is read, beyond which lines may quit or move you. They take as given the map, the times of the
+curtains, and the facts about each scene, part and actor in src/plot.stet and src/troupe.stet. They
+don't show that the program never panics.
 
 Below, you "hold" anyone who's in your arms, your friend or distracted, and a scene is "short" if
 its parts can't all be filled. These are true of every turn, whatever you do in it (`take_turn`, in
@@ -115,8 +119,9 @@ gives. PERFORM only offers you for the next scene. A line that isn't understood 
 (src/game.stet).
 
 A line whose one word is QUIT finishes the day, and no other line takes more than seventy minutes.
-Splitting a line into words, which ignores capitals, punctuation and words such as "please", is only
-tested.
+A line leaves you where you were unless it begins with GO, WALK, RUN, VISIT or WANDER, is a
+direction, or asks for lunch, once small words such as "to" are passed over. Splitting a line into
+words, which ignores capitals, punctuation and words such as "please", is only tested.
 
 The credits that are worked out for each performer are exactly the parts and scenes in the record,
 once each (src/credits.stet).

@@ -30,6 +30,7 @@ pub type Command =
 pub type Confusion =
   | unknown_verb
   | no_destination
+  | place_alone
   | no_actor
   | several_actors
   | not_a_gift
@@ -71,7 +72,7 @@ pub fn parse(line: Str) -> Command {
   if whole_phrase(words.join(" ")) is some(command) { return command }
   [first, ..] = words else fail Confusion.unknown_verb
   rest = words[1..]
-  if first is "go" | "walk" | "run" | "visit" | "wander" | "find" {
+  if first is "go" | "walk" | "run" | "visit" | "wander" {
     return destination(rest.join(" "), typed) else fail Confusion.no_destination
   }
 
@@ -97,7 +98,11 @@ pub fn parse(line: Str) -> Command {
 
   if Actor.from_name(words.join(" ")) is some(actor) { return :apply(:examine, actor) }
   if part_named(words) is some(part) { return :look_part(part) }
-  destination(words.join(" "), typed) else fail Confusion.unknown_verb
+
+  // A place with no verb may be a question, and a walk can't be undone.
+  walk = destination(words.join(" "), typed) else fail Confusion.unknown_verb
+  if walk is not :head(_) { fail Confusion.place_alone }
+  walk
 }
 
 // Returns the words that matter, in lower case and without their punctuation.
@@ -162,7 +167,7 @@ fn whole_phrase(phrase: Str) -> Command? {
 
 fn verb_named(word: Str) -> Verb? {
   match word {
-    "examine" | "x" | "look" | "l" | "where" => :examine
+    "examine" | "x" | "look" | "l" | "where" | "find" => :examine
     "talk" | "speak" | "ask" | "greet" => :talk
     "carry" | "take" | "get" | "grab" | "pick" | "steal" | "kidnap" => :carry
     "drop" | "put" => :put_down

@@ -10,8 +10,9 @@ expect parse("walk west") == :head(:west)
 expect parse("go to the inn") == :go(:inn)
 expect parse("run off to the inn") == :go(:inn)
 expect parse("wander off west") == :head(:west)
-expect parse("cave") == :go(:cave)
-expect parse("find the wizard") == :seek(:wizard)
+expect parse("go to the wizard") == :seek(:wizard)
+expect parse("cave") fails :place_alone
+expect parse("off the bridge") fails :unknown_verb
 
 expect parse("carry off the ostrich") == :apply(:carry, :ostrich)
 expect parse("put the goose down") == :apply(:put_down, :goose)
@@ -153,6 +154,13 @@ fn meaning(line: Str) -> Text {
   "{parse(line)}" catch confusion { "{confusion}" }
 }
 
+test "FIND means WHERE, whatever follows it" {
+  words = small_words + ["goose", "hero", "narrator", "castle", "north", "lunch", "with"]
+  for line in short_lines(["find"], words) {
+    expect (line, meaning(line)) == (line, meaning(line.replace("find", "where")))
+  }
+}
+
 test "capitals, punctuation and saying please never change what a line means" {
   verb = each("get", "put", "give", "go", "look", "act", "wait", "ask")
   for line in short_lines([verb], small_words + ["goose", "pie", "inn"]) {
@@ -183,6 +191,7 @@ test "a part can be looked at in every way that an actor can" {
     "x X",
     "examine X",
     "where is the X",
+    "find the X",
     "look for my X please",
     "look at the X with the mop",
     "look at the X with the narrator",
@@ -201,7 +210,7 @@ expect parse("look at the hero and the narrator") == :pester_narrator(:examine)
 expect parse("ask the hero about the goose") == :apply(:talk, :goose)
 expect parse("carry the blade") fails :no_actor
 expect parse("look at the lake") fails :no_actor
-expect parse("find the hero") fails :no_destination
+expect parse("go to the hero") fails :no_destination
 
 test "anyone can be named for any part, by its short name or its full title" {
   (actor, part) = (each(Actor.all), each(Part.all))

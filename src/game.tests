@@ -601,7 +601,7 @@ test "each command takes just the turns that it asks for" (seed: u32) {
   while not game.is_over() {
     line = match rng.below(40) {
       0 => "quit"
-      1..=3 => "find {Actor.all[rng.below(Actor.all.size)].name}"
+      1..=3 => "go to {Actor.all[rng.below(Actor.all.size)].name}"
       else => random_line(edit rng, game)
     }
 

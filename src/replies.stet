@@ -76,6 +76,7 @@ pub fn help(edit page: Page) {
 pub table confused(confusion: Confusion) -> Str {
   :unknown_verb   => "The narrator can't find that in the script. HELP lists what you can do."
   :no_destination => "Go where? MAP shows the places."
+  :place_alone    => "To walk there, say GO PLACE. MAP shows where it is."
   :no_actor       => "To whom, or what? LOOK shows who's here, and WHO lists everyone."
   :several_actors => "One at a time, please."
   :not_a_gift     => "The only gift that anyone wants is a pie. You can DROP anything else."

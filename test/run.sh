@@ -13,14 +13,14 @@ expect_text 'The squire mounted the goat'
 expect_text 'You carried the ostrich'
 
 # A hero who turns up for everything.
-printf '%s\n' perform wood perform pond perform nap bridge perform inn perform cave perform \
-  tower perform castle perform | "$PROGRAM" > out
+printf '%s\n' perform 'go wood' perform 'go pond' perform nap 'go bridge' perform 'go inn' perform \
+  'go cave' perform 'go tower' perform 'go castle' perform | "$PROGRAM" > out
 expect_text 'So did the whole thing.'
 expect_text 'You the Hero (I, II, III, V, VI, VII, VIII, IX)'
 
 # A thief who takes everything that can be brandished.
-printf '%s\n' inn 'take baguette' pond 'take sword' 'befriend goose' wood 'take hedgehog' tower \
-  'take mop' nap | "$PROGRAM" > out
+printf '%s\n' 'go inn' 'take baguette' 'go pond' 'take sword' 'befriend goose' 'go wood' \
+  'take hedgehog' 'go tower' 'take mop' nap | "$PROGRAM" > out
 expect_text 'Scene III, The Gift: DROPPED'
 expect_text 'The Blade of Destiny has to be brandished'
 expect_text 'Scenes dropped The Gift (III) and The Battle (VII)'
@@ -64,6 +64,16 @@ expect_text 'In line for the Hero:'
 expect_text 'You throw the turnip north. There is a distant complaint from the castle.'
 expect_text 'The turnip is at the castle.'
 expect_text 'Say THROW NAME NORTH, EAST, SOUTH or WEST.'
+
+# Asking about a place, and then a FIND of 10 MB, leave you where you were.
+{
+  printf '%s\n' 'castle?'
+  printf 'find '
+  yes crown | head -c 10000000 | tr '\n' ' '
+  echo
+} | "$PROGRAM" > out
+expect_text 'To walk there, say GO PLACE. MAP shows where it is. [11:30, at the racecourse.'
+expect_text 'The crown is at the castle. Able to play: the Diadem of Ages. [11:30, at the racecourse.'
 
 # Bytes that aren't text, a line of 20 MB, and a great many lines.
 {
