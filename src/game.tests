@@ -532,6 +532,15 @@ test "a verb for walking or a direction still walks you there, even as a questio
   expect play([line]).0.epic.world.player.place == place
 }
 
+test "RELEASE could mean DROP or DISMISS, so it gets a hint and changes nothing" {
+  held: List<Str> = ["go pond", "befriend goose", "carry goose"]
+  expect_refused(
+    held[..each(3, 2, 1, 0)],
+    each("release goose", "Release the goose!"),
+    "The narrator daren't guess. Say CARRY, DROP, BEFRIEND, DISMISS or DISTRACT, and then just the name.",
+  )
+}
+
 fn random_line(edit rng: random.Rng, game: Game) -> Text {
   here = Actor.all.filter(actor => game.epic.world.is_here(actor))
   actor = (rng.choice(here) else :dragon).name
