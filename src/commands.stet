@@ -62,9 +62,15 @@ pub spec fn asks_to_walk(line: Str) -> Bool {
       | "get pies"
 }
 
+// Whether the line has a verb that plainly ends a friendship.
+pub spec fn asks_to_dismiss(line: Str) -> Bool {
+  typed_words(line).has("dismiss") or typed_words(line).has("send")
+}
+
 pub fn parse(line: Str) -> Command {
   claim (succeeds and result is :quit) == says_quit(line)
   claim if succeeds and result is :go(_) | :head(_) | :seek(_) | :lunch { asks_to_walk(line) }
+  claim if succeeds and result is :apply(:dismiss, _) { asks_to_dismiss(line) }
 
   typed = typed_words(line)
   if exact_phrase(typed.join(" ")) is some(command) { return command }

@@ -42,6 +42,11 @@ pub fn Game.respond(edit self, line: Str) -> Page {
   // You stay where you are unless the line asks to walk.
   claim @epic.world.player.place == old @epic.world.player.place or commands.asks_to_walk(line)
 
+  // You keep your friends unless the line asks to dismiss one.
+  claim every actor: Actor {
+    if loses_friend(actor, old @epic, @epic) { commands.asks_to_dismiss(line) }
+  }
+
   // Only QUIT skips the rest of the day. The longest other command is lunch from four roads away.
   claim if commands.says_quit(line) {
     @is_over()
@@ -82,6 +87,10 @@ spec fn asks_for(command: Command, before: Epic, deed: Action) -> Bool {
   }
 }
 
+spec fn loses_friend(actor: Actor, before: Epic, after: Epic) -> Bool {
+  before.world.hold_on(actor).is_friend and not after.world.hold_on(actor).is_friend
+}
+
 fn Game.sign_off(self, edit page: Page) {
   scene = @epic.next_scene() else {
     ballad.sing(@epic, edit page)
@@ -96,6 +105,10 @@ fn Game.obey(edit self, command: Command, edit page: Page) {
   claim did_only_as_told(command, old @epic, @epic)
   claim @epic.world.player.place == old @epic.world.player.place
     or command is :go(_) | :head(_) | :seek(_) | :lunch
+  claim every actor: Actor {
+    if loses_friend(actor, old @epic, @epic) { command == :apply(:dismiss, actor) }
+  }
+
   claim if command is :quit { @is_over() } else { @epic.world.now <= old @epic.world.now + 7 }
 
   scene = @epic.next_scene() else panic("the game is over")
