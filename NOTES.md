@@ -33,6 +33,7 @@
 12. I throw only the one that I named, and only the way that I said.
 13. A throw never moves me, or ends a friendship, a distraction or a choice.
 14. I walk only on a line that has a verb for walking, is a direction, or asks for lunch.
+15. RELEASE NAME takes no time and changes nothing. It could mean DROP or DISMISS, so it gets a hint.
 
 ## Other rules that a player would notice
 - The day runs from 11:30 to 8:00 in turns of ten minutes, with a scene on each hour from noon. You

@@ -71,9 +71,9 @@ one unit of your arms, they can't be a friend with legs, and there has to be a r
 ## What's proved
 
 The proofs are about what happens in the game. They don't cover the words that are printed, or how a
-line is read, beyond which lines may quit or move you. They take as given the map, the times of the
-curtains, and the facts about each scene, part and actor in src/plot.stet and src/troupe.stet. They
-don't show that the program never panics.
+line is read, beyond which lines may quit, move you or end a friendship. They take as given the map,
+the times of the curtains, and the facts about each scene, part and actor in src/plot.stet and
+src/troupe.stet. They don't show that the program never panics.
 
 Below, you "hold" anyone who's in your arms, your friend or distracted, and a scene is "short" if
 its parts can't all be filled. These are true of every turn, whatever you do in it (`take_turn`, in
@@ -120,8 +120,9 @@ gives. PERFORM only offers you for the next scene. A line that isn't understood 
 
 A line whose one word is QUIT finishes the day, and no other line takes more than seventy minutes.
 A line leaves you where you were unless it begins with GO, WALK, RUN, VISIT or WANDER, is a
-direction, or asks for lunch, once small words such as "to" are passed over. Splitting a line into
-words, which ignores capitals, punctuation and words such as "please", is only tested.
+direction, or asks for lunch, once small words such as "to" are passed over. You keep all your friends
+unless it has the word DISMISS or SEND. Splitting a line into words, which ignores capitals,
+punctuation and words such as "please", is only tested.
 
 The credits that are worked out for each performer are exactly the parts and scenes in the record,
 once each (src/credits.stet).

@@ -94,6 +94,9 @@ pub fn parse(line: Str) -> Command {
     if verb is :examine and part_looked_at(rest) is some(part) { return :look_part(part) }
     if addressed(rest).has("narrator") { return :pester_narrator(verb) }
     actor = object(rest)
+
+    // It could mean DROP or DISMISS.
+    if first == "release" { fail Confusion.not_plain }
     if verb is :carry | :put_down | :befriend | :dismiss | :distract {
       // A wrong guess would make you do something that you didn't ask to.
       if not set_phrases(verb).has(shape(typed, actor)) { fail Confusion.not_plain }
@@ -140,7 +143,7 @@ table set_phrases(verb: Verb) -> [Str] {
     "befriend X", "befriend X with", "feed X", "feed X pie", "feed pie to X", "give X pie",
     "give pie X", "give pie to X",
   ]
-  :dismiss  => ["dismiss X", "release X", "send away X", "send X away", "send X off"]
+  :dismiss  => ["dismiss X", "send away X", "send X away", "send X off"]
   :distract => ["distract X", "distract X with", "heckle X", "heckle X with"]
   else      => []
 }

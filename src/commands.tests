@@ -46,6 +46,7 @@ expect parse("put down the mop") == :apply(:put_down, :mop)
 expect parse("feed the goat a pie") == :apply(:befriend, :goat)
 expect parse("befriend the goat with a pie") == :apply(:befriend, :goat)
 expect parse("send the goose away") == :apply(:dismiss, :goose)
+expect parse("release the narrator") == :pester_narrator(:dismiss)
 
 test "you don't meddle with someone just because the line mentions them" {
   expect parse(
@@ -71,6 +72,10 @@ test "nor because it begins with the same word as a command" {
       "send for the goat",
     )
   ) fails :not_plain
+}
+
+test "nobody can be released" {
+  expect parse("release {each(Actor.all).name}") fails :not_plain
 }
 
 test "each verb in the help works on each actor" {
@@ -128,7 +133,7 @@ test "of all short lines, only those that plainly ask for it meddle with someone
     "give pie goose", "give pie to goose",
   ]
   expect lines_meaning(:apply(:dismiss, :goose), lines)
-    == ["dismiss goose", "release goose", "send away goose", "send goose away", "send goose off"]
+    == ["dismiss goose", "send away goose", "send goose away", "send goose off"]
   expect lines_meaning(:apply(:distract, :goose), lines) == ["distract goose", "heckle goose"]
 }
 
