@@ -123,6 +123,45 @@ test "nobody is shown as cast, held or resigned unless they are" (seed: u32) {
   })
 }
 
+// Returns each view that labels the actor.
+fn views_of(epic: Epic, actor: Actor) -> List<Page> {
+  var pages: List<Page> = [
+    shown((edit page) => who(epic, edit page)),
+    shown((edit page) => examine(epic, actor, edit page)),
+  ]
+  if epic.world.is_here(actor) and not epic.world.hold_on(actor).is_carried {
+    pages.push(shown((edit page) => look(epic, edit page)))
+  }
+
+  for part in Part.all.filter(part => plot.is_able(:actor(actor), part)) {
+    pages.push(shown((edit page) => lineup(epic, part, edit page)))
+  }
+
+  pages
+}
+
+test "every label says until when for as long as a distraction lasts, and no longer" (seed: u32) {
+  var ends = Map<Actor, Int>()
+  _ = plays.sabotage_at_random(seed, (before, action, epic) => {
+    if action is :distract(actor) { ends[actor] = before.world.now + 9 }
+    for actor, end in ends {
+      if epic.world.now > end { continue }
+      due: List<Text> = if epic.world.now < end {
+        ["distracted until {clock.show(end)}"]
+      } else {
+        []
+      }
+
+      for view in views_of(epic, actor) {
+        text = view.unwrapped().lower_ascii()
+        label = text.cut_text("{actor.title()} (").1?.cut(')').0 else ""
+        notes = label.split_text(", ").map(note => "{note}")
+        expect notes.filter(note => note.contains("distracted")) == due
+      }
+    }
+  })
+}
+
 test "your choice heads the line for their part, and no other" {
   epic = plays.after([:walk(:pond), :carry(:goose), :choose(:goose, :blade)])
   expect shown((edit page) => lineup(epic, :blade, edit page)).unwrapped()
