@@ -34,6 +34,7 @@
 13. A throw never moves me, or ends a friendship, a distraction or a choice.
 14. I walk only on a line that has a verb for walking, is a direction, or asks for lunch.
 15. RELEASE NAME takes no time and changes nothing. It could mean DROP or DISMISS, so it gets a hint.
+16. Every label of someone who's distracted says until when.
 
 ## Other rules that a player would notice
 - The day runs from 11:30 to 8:00 in turns of ten minutes, with a scene on each hour from noon. You
@@ -73,8 +74,8 @@
 - After a scene with an understudy in it, those who played their own parts resign for good, except
   you and the ostrich. They go to the inn, but once you've held them they stay where you leave them.
 - A friend who resigns is held already, so they don't go to the inn, however soon you dismiss them.
-- The labels "in your arms", "your friend" and "distracted until" end with ", resigned" for someone
-  who has.
+- A label gives whichever of these apply, in order: "in your arms" or else "your friend", then
+  "distracted until", and then "resigned" or the part that they're cast in.
 - LOOK PART has all the forms of LOOK NAME, including WHERE, FIND and the part by itself. A line
   that names both an actor and a part looks at the actor, unless it's the part "with" or "about"
   them. WHERE and FIND don't take a place.

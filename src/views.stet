@@ -38,25 +38,31 @@ pub fn look(epic: Epic, edit page: Page) {
 }
 
 fn introduce(epic: Epic, actor: Actor) -> Text {
-  activity = occupation(epic, actor) else return actor.title()
-  "{actor.title()} ({activity})"
+  notes = notes_on(epic, actor)
+  if notes.is_empty() { actor.title() } else { "{actor.title()} ({notes.join(", ")})" }
 }
 
-// Returns none for an actor with nothing to do.
-fn occupation(epic: Epic, actor: Actor) -> Text? {
-  has_resigned = epic.world.career_of(actor) is not :working
-  work: Text? = if has_resigned { "resigned" } else { billed_as(epic, actor) }
-  hold = held_as(epic, actor) else return work
-  if work is some(label) { "{hold}, {label}" } else { hold }
-}
-
-// Returns none for an actor whom you don't hold.
-fn held_as(epic: Epic, actor: Actor) -> Text? {
+// Returns the parts of the actor's label, in order.
+fn notes_on(epic: Epic, actor: Actor) -> List<Text> {
   hold = epic.world.hold_on(actor)
-  if hold.is_carried { return "in your arms" }
-  if hold.is_friend { return "your friend" }
-  if not epic.world.is_distracted(actor) { return none }
-  "distracted until {clock.show(hold.distracted_until)}"
+  var notes = List<Text>()
+  if hold.is_carried {
+    notes.push("in your arms")
+  } else if hold.is_friend {
+    notes.push("your friend")
+  }
+
+  if epic.world.is_distracted(actor) {
+    notes.push("distracted until {clock.show(hold.distracted_until)}")
+  }
+
+  if epic.world.career_of(actor) is not :working {
+    notes.push("resigned")
+  } else if billed_as(epic, actor) is some(role) {
+    notes.push(role)
+  }
+
+  notes
 }
 
 // Returns none for an actor with no role in the next scene.
