@@ -139,6 +139,38 @@ test "each lunch is different, and those who've resigned join you" {
   expect answer.contains("You share the table with the wizard, the naiad and the sword.")
 }
 
+const pies = "(You now have three pies, for making friends.)"
+const cook_nods = "You have a second lunch: a chop, with greens. The cook gives you a nod."
+
+const cook_leaves_a_note =
+  "You have a second lunch: a chop, with greens. You find it under a plate, with a note."
+
+test "the cook doesn't serve lunch while she's somewhere else" {
+  expect paragraphs(["go inn", "cast cook as hero", "lunch", "lunch"])[0]
+    == "{cook_leaves_a_note} {pies}"
+
+  var game = play(["go inn", "carry cook", "go tower", "drop cook"]).0, lunches = List<Text>()
+  for _ in 0..8 { lunches.push(game.respond("lunch").unwrapped()) }
+  expect lunches[1].starts_with("{cook_leaves_a_note} You share the table with the wizard. {pies}")
+  expect lunches[4].starts_with("For your fifth lunch, you simply fetch the pot. You share")
+  expect lunches[6].starts_with("You have lunch number 7. The inn has sent out for more kingdom.")
+  expect lunches[7].starts_with("You have lunch number 8. The inn has sent out for more kingdom.")
+}
+
+test "the cook serves lunch at the inn, whether or not she's free" {
+  meddling = each("look", "carry cook", "befriend cook", "distract cook")
+  expect paragraphs(["lunch", meddling, "lunch"])[0].starts_with(cook_nods)
+}
+
+test "what counts is where the cook is as you sit down, before she comes or goes" {
+  leaving = paragraphs(["go inn", "cast cook as beast", "lunch", "nap", "nap", "lunch"])
+  expect leaving[0].starts_with(cook_nods) and leaving[1].contains("Exit the cook")
+
+  arriving = paragraphs(["lunch", "cast cook as hero", "nap", "nap", "nap", "nap", "wait", "lunch"])
+  expect arriving[0].starts_with(cook_leaves_a_note)
+  expect arriving[1].starts_with("Enter") and arriving[1].contains("the cook")
+}
+
 const no_hero = "The Hero has to stride about, and nobody who can is free and near enough."
 const cast_is_lost = "The narrator turns the cast list over, and the back is blank. {no_hero}"
 const will_be_dropped = "As things stand, Scene III will be dropped."
