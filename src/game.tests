@@ -684,6 +684,50 @@ test "each command takes just the turns that it asks for" (seed: u32) {
   }
 }
 
+// Returns the epic once you have walked to the inn, or none if the day ends first.
+fn on_sitting_down(epic: Epic) -> Epic? {
+  var later = copy epic
+  for step in walk_between(epic.world.player.place, :inn) {
+    if later.next_scene() is not none { later.take_turn(step) }
+  }
+
+  if later.next_scene() is none { none } else { later }
+}
+
+test "a meal names only those at the inn as you sit down, and the cook when it's her turn" (
+  seed: u32,
+) {
+  var game = play(["go inn"]).0, rng = random.new(seed)
+  errands: [Str] = [
+    "cast cook as hero",
+    "cast cook as mentor",
+    "cast cook as beast",
+    "carry cook",
+    "drop cook",
+    "befriend cook",
+    "distract cook",
+    "north",
+    "wait",
+  ]
+  while not game.is_over() {
+    _ = game.respond(errands[rng.below(errands.size)])
+    if game.is_over() or rng.below(3) == 0 { continue }
+    world = (on_sitting_down(game.epic) else break).world
+    told = game.respond("lunch").lines
+      .join("\n")
+      .split_text("\n\n")
+      .map(paragraph => paragraph.words().list().join(" ").lower_ascii())
+      .filter(paragraph => paragraph.contains("three pies"))
+    expect told.size == 1
+
+    meal = told[0].cut_text("you share the table").0
+    named = Actor.all.filter(actor => meal.contains(actor.title()))
+    expect named.filter(actor => world.place_of(actor) != :inn) == []
+    number = world.lunches() + 1
+    if world.place_of(:cook) is :inn { expect named.has(:cook) == (number is 2 | 5 or number >= 7) }
+  }
+}
+
 test "whatever you type, you hear of each scene as it ends, and then get that day's ballad" (
   seed: u32,
 ) {
