@@ -35,6 +35,8 @@
 14. I walk only on a line that has a verb for walking, is a direction, or asks for lunch.
 15. RELEASE NAME takes no time and changes nothing. It could mean DROP or DISMISS, so it gets a hint.
 16. Every label of someone who's distracted says until when.
+17. Lunch mentions the cook as serving only if she's at the inn as I sit down, before anyone moves
+    in that turn. She needn't be free.
 
 ## Other rules that a player would notice
 - The day runs from 11:30 to 8:00 in turns of ten minutes, with a scene on each hour from noon. You

@@ -145,6 +145,7 @@ once each (src/credits.stet).
 - Who is said to have done what. Each scene's story and verse are checked against a hand-written
   list of deeds, for every cast that's able to play it.
 - That every label of someone who's distracted says until when. Each view is read on random days.
+- That the cook only serves lunch if she's at the inn as you sit down, on random days of lunching.
 - The other printed words. Random days check that every scene, drop, recast and resignation is
   reported, as is each entrance and exit that you stay to see, apart from a throw. They also check
   that the billing, the toast and the credits, including whom you befriended, distracted, carried

@@ -93,17 +93,18 @@ pub table carried(actor: Actor) -> Str {
   :scarecrow   => "You pick up the scarecrow, who leaves a little of itself behind."
 }
 
-const menu: [Str] = [
-  "You have leek soup and a heel of bread, and nobody asks you to save anything.",
-  "You have a second lunch: a chop, with greens. The cook gives you a nod.",
-  "Your third lunch is eel. You are getting into your stride.",
-  "Your fourth lunch is a whole cheese. This, you feel, is the real quest.",
-  "For your fifth lunch, the cook simply brings the pot.",
-  "A small crowd has gathered for your sixth lunch. Some have left the epic to see it.",
-]
-
 // Describes the day's nth lunch, counting from 1.
-pub fn lunch(number: Int) -> Text {
-  menu.get(number - 1)
-    else "You have lunch number {number}. The cook has sent out for more kingdom."
+pub fn lunch(number: Int, is_cook_in: Bool) -> Text {
+  match number {
+    1 => "You have leek soup and a heel of bread, and nobody asks you to save anything."
+    2 if is_cook_in => "You have a second lunch: a chop, with greens. The cook gives you a nod."
+    2 => "You have a second lunch: a chop, with greens. You find it under a plate, with a note."
+    3 => "Your third lunch is eel. You are getting into your stride."
+    4 => "Your fourth lunch is a whole cheese. This, you feel, is the real quest."
+    5 if is_cook_in => "For your fifth lunch, the cook simply brings the pot."
+    5 => "For your fifth lunch, you simply fetch the pot."
+    6 => "A small crowd has gathered for your sixth lunch. Some have left the epic to see it."
+    _ if is_cook_in => "You have lunch number {number}. The cook has sent out for more kingdom."
+    else => "You have lunch number {number}. The inn has sent out for more kingdom."
+  }
 }

@@ -130,7 +130,7 @@ pub fn setting_off(epic: Epic, goal: Place) -> Text {
 }
 
 // Describes an action that has just been taken. Walks and waits are described once, as they begin.
-pub fn done(epic: Epic, action: Action) -> Text? {
+pub fn done(before: Epic, epic: Epic, action: Action) -> Text? {
   match action {
     :wait | :walk(_) => none
     :carry(actor) => banter.carried(actor)
@@ -147,7 +147,7 @@ pub fn done(epic: Epic, action: Action) -> Text? {
     }
     :choose(actor, part) =>
       "You have a word with the narrator. ({subject(actor)} is your choice for {part.title}.)"
-    :eat => lunch(epic)
+    :eat => lunch(before, epic)
     :volunteer(_) => "You offer to play the Hero. The narrator tries not to look grateful."
   }
 }
@@ -160,14 +160,16 @@ fn loyalty(epic: Epic, actor: Actor) -> Text {
   }
 }
 
-fn lunch(epic: Epic) -> Text {
+// The meal is served as you sit down, before anyone moves. Company can arrive while you eat.
+fn lunch(before: Epic, epic: Epic) -> Text {
+  meal = banter.lunch(epic.world.lunches(), is_cook_in: before.world.is_here(:cook))
   guests = Actor.all.filter(actor => {
     epic.world.is_here(actor)
       and (epic.world.hold_on(actor).is_friend or epic.world.career_of(actor) is not :working)
   })
 
   company = if guests.is_empty() { "" } else { " You share the table with {titles(guests)}." }
-  "{banter.lunch(epic.world.lunches())}{company} (You now have three pies, for making friends.)"
+  "{meal}{company} (You now have three pies, for making friends.)"
 }
 
 pub fn ride(actor: Actor) -> Text {
