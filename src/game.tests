@@ -67,6 +67,13 @@ test "performing waits for the curtain, and only works on the stage" {
   expect clock.show(game.epic.world.now) == "11:40"
 }
 
+test "the Rescue speaks to you if you're the Hero, and of the Hero if you aren't" {
+  lines = List.filled(7, "nap"[..]) + ["go tower"]
+  expect play(lines + ["perform"]).1
+    .contains("You scaled the tower where the prince was languishing, and the two of you rode")
+  expect play(lines + ["nap"]).1.contains("was languishing, and the two of them rode")
+}
+
 test "the day can end partway through a walk to lunch" {
   var game = play(["go tower"]).0
   while game.epic.world.now < clock.closing - 1 { _ = game.respond("wait") }
