@@ -14,9 +14,22 @@ pub fn all_casts(scene: Scene) -> List<List<Performer>> {
   casts
 }
 
+const third_person: [Str] = [
+  "he", "him", "his", "himself", "she", "her", "hers", "herself", "they", "them", "their", "theirs",
+  "themselves",
+]
+
 // Expects the text to tell each of these deeds, and to name nobody anywhere else. In a deed, a gap
-// such as <hero> stands for whoever played that part.
+// such as <hero> stands for whoever played that part. If you're in the cast, no pronoun may make
+// you sound like someone else.
 pub fn expect_deeds(text: Str, scene: Scene, cast: [Performer], deeds: [Str]) {
+  if cast.has(:you) {
+    expect text.lower_ascii()
+        .split_in(ascii_set(" \n.,;:!?'\"()"))
+        .filter(word => third_person.has(word))
+      == []
+  }
+
   var rest = text.lower_ascii().words().list().join(" ")
   for deed in deeds {
     var phrase = deed.lower_ascii()
