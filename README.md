@@ -143,7 +143,7 @@ once each (src/credits.stet).
 - That you're told the forecast, in the right words and whenever it changes. After each turn of a
   random day, the latest news and PLOT are compared with what happens if you wait.
 - Who is said to have done what. Each scene's story and verse are checked against a hand-written
-  list of deeds, for every cast that's able to play it.
+  list of deeds, for every cast that's able to play it. None that you're in may call you "them".
 - That every label of someone who's distracted says until when. Each view is read on random days.
 - That the cook only serves lunch if she's at the inn as you sit down, on random days of lunching.
 - The other printed words. Random days check that every scene, drop, recast and resignation is

@@ -14,6 +14,11 @@ pub fn name(roles: [Role], part: Part) -> Text { performer_of(roles, part).title
 
 pub fn subject(roles: [Role], part: Part) -> Text { capitalize(name(roles, part)) }
 
+// Returns the words for the Hero and one other.
+fn couple(roles: [Role]) -> Str {
+  if performer_of(roles, :hero) is :you { "the two of you" } else { "the two of them" }
+}
+
 fn speech(roles: [Role], part: Part) -> Text {
   :actor(actor) = performer_of(roles, part) else return "said \"Forsooth\""
   delivery(actor)
@@ -76,7 +81,7 @@ pub fn story(scene: Scene, roles: [Role]) -> Text {
       """
     :rescue => """
       {subject(roles, :hero)} scaled the tower where {name(roles, :captive)} was languishing, and
-      the two of them rode into the sunset on {name(roles, :steed)}, as far as the backcloth.
+      {couple(roles)} rode into the sunset on {name(roles, :steed)}, as far as the backcloth.
       """
     :coronation => """
       Before the whole kingdom, {name(roles, :mentor)} joined {name(roles, :hero)} and

@@ -21,7 +21,7 @@ table deeds_told(scene: Scene) -> [Str] {
     "in the dark lay <beast>, coiled about <diadem>. <beast> <beast speaks>",
     "<hero> raised <blade> and smote",
   ]
-  :rescue     => ["<hero> scaled the tower where <captive> was languishing", "the sunset on <steed>"]
+  :rescue     => ["<hero> scaled the tower where <captive> was languishing", "the two of <you or them> rode into the sunset on <steed>"]
   :coronation => [
     "<mentor> joined <hero> and <captive> in marriage, and set <diadem> upon",
     "for a speech, <hero> <hero speaks>",
@@ -37,6 +37,7 @@ test "each scene gives each deed and speech to whoever made it, however it was c
   for cast in wording.all_casts(scene) {
     var deeds: List<Text> = deeds_told(scene).map(deed => "{deed}")
     for edit deed in deeds {
+      deed = deed.replace("<you or them>", if cast.has(:you) { "you" } else { "them" })
       for role, part in scene.parts {
         deed = deed.replace("<{part.name} speaks>", voice(cast[role]))
       }
