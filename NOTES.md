@@ -1,9 +1,6 @@
 # Notes
 
 ## Open questions about the spec
-- May the narrator move someone in the turn in which I throw them, as after a DROP? We say no: that
-  would be two roads in ten minutes, which breaks rule 4. They can be cast at once, and play at once
-  if they land on the stage, but they set out for anywhere else a turn later.
 - Is "to the north" a direction alone, or a walk with no verb? We say that it's a direction, so it
   walks.
 - What does the name of the place where I am get, with no verb? We give the same hint as for any
@@ -37,6 +34,9 @@
 16. Every label of someone who's distracted says until when.
 17. Lunch mentions the cook as serving only if she's at the inn as I sit down, before anyone moves
     in that turn. She needn't be free.
+18. Whoever I throw travels no further in that turn, even if it costs the scene.
+19. A friend who's at the stage for the part that I chose covers that part. Nobody is called in case
+    I dismiss them, even if it costs the scene.
 
 ## Other rules that a player would notice
 - The day runs from 11:30 to 8:00 in turns of ten minutes, with a scene on each hour from noon. You

@@ -50,6 +50,8 @@ them. `cast` alone still means `who`.
 - A friend plays the part that you chose for them, and no other. The narrator never moves a friend,
   so they count only while they're at the stage. One who resigns stays your friend, and plays no
   more.
+- A friend who's at the stage covers their part. Nobody is called in case you dismiss them, even if
+  that costs the scene.
 - A choice is an understudy unless the part was written for them, so the original cast may resign.
 
 `look PART` shows who's in line for a part, with your choice first. `inventory` lists your choices,
@@ -66,7 +68,7 @@ one unit of your arms, they can't be a friend with legs, and there has to be a r
 - A friend, a choice or someone distracted is still that when they land.
 - The narrator can cast them at once, so you can throw someone onto the stage as the curtain rises.
 - Nobody travels faster than you do, so the throw is their one road for that turn. If they're cast
-  and land short of the stage, they set out in the next.
+  and land short of the stage, they set out in the next, even if that costs the scene.
 
 ## What's proved
 

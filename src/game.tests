@@ -568,6 +568,29 @@ test "someone who has resigned stays where they land" {
   expect play(lines + ["quit"]).0.epic.world.place_of(:sword) == :wood
 }
 
+const no_blade_is_free: List<Str> = [
+  "go inn", "carry baguette", "go pond", "carry sword", "befriend goose", "go wood",
+  "carry hedgehog", "go tower", "carry mop",
+]
+
+test "whoever you throw goes no further in that turn, even if it costs the scene" {
+  lines = no_blade_is_free
+  expect play(lines + ["wait", "wait", "wait", "wait", "throw mop south"]).1
+    .contains("Scene III, The Gift: DROPPED")
+  expect play(lines + ["go wood", "wait", "wait", "wait", "drop mop"]).1
+    .contains("holding aloft the mop")
+}
+
+test "nobody is called in case you dismiss a friend from their part, even if it costs the scene" {
+  afternoon: List<Str> = [
+    "nap", "nap", "nap", "go bridge", "wait", "distract goat", "go cave", "nap", "wait", "wait",
+    "wait", "wait", "wait", "dismiss goose",
+  ]
+  expect play(no_blade_is_free + ["cast goose as hero"] + afternoon).1
+    .contains("Scene VII, The Battle: DROPPED")
+  expect play(no_blade_is_free + ["wait"] + afternoon).1.contains("Scene VII, The Battle ===")
+}
+
 const walk_hint = "To walk there, say GO PLACE. MAP shows where it is."
 
 test "naming a place gets a hint, and takes no time" {
