@@ -122,9 +122,9 @@ gives. PERFORM only offers you for the next scene. A line that isn't understood 
 
 A line whose one word is QUIT finishes the day, and no other line takes more than seventy minutes.
 A line leaves you where you were unless it begins with GO, WALK, RUN, VISIT or WANDER, is a
-direction, or asks for lunch, once small words such as "to" are passed over. You keep all your friends
-unless it has the word DISMISS or SEND. Splitting a line into words, which ignores capitals,
-punctuation and words such as "please", is only tested.
+direction, or asks for lunch, once small words such as "to" are passed over. You keep all your
+friends unless the line has the word DISMISS or SEND. Splitting a line into words, which ignores
+capitals, punctuation and words such as "please", is only tested.
 
 The credits that are worked out for each performer are exactly the parts and scenes in the record,
 once each (src/credits.stet).
