@@ -1,42 +1,34 @@
 # Notes
 
-## Open questions about the spec
-- Is "to the north" a direction alone, or a walk with no verb? We say that it's a direction, so it
-  walks.
-- What does the name of the place where I am get, with no verb? We give the same hint as for any
-  other place. GO with that name says that I'm already there.
-
 ## Rules that must always hold
-1. The narrator never makes me do anything. I move only when I say so, and I'm in a scene only if I
-   asked to be.
+1. The narrator never makes me do anything. I'm in a scene only if I asked to be, and I move only on
+   a line that has a verb for walking, is a direction, or asks for lunch.
 2. The narrator never undoes what I did. Whoever I've carried off, befriended or distracted stays
    that way, and where I left them. Casting someone whom I put down, threw or sent away doesn't undo
    my action.
 3. A role goes only to someone who is free, able to play it, and there when the curtain rises. A
-   thing may play a creature, or a creature a thing, if it's able. A friend counts as free for the
-   part that I chose for them, unless they're carried or distracted.
-4. Nobody is in two places at once. Nobody plays two roles in a scene, or travels faster than I do.
-5. Each role that isn't taken by me or my choice goes to the best who can be had, and a scene is
+   thing may play a creature, or a creature a thing, if it's able.
+4. A friend plays no part but the one that I chose for them, and is never moved to play it. They
+   count as free for it unless they're carried or distracted. While they're at the stage they cover
+   it, and nobody is called in case I dismiss them, even if it costs the scene.
+5. Nobody is in two places at once. Nobody plays two roles in a scene, or travels faster than I do.
+6. Each role that isn't taken by me or my choice goes to the best who can be had, and a scene is
    dropped only if it can't be cast.
-6. The quest goes on regardless. Every scene is played or openly dropped, on time, and I hear of it
+7. Whoever I chose for a part plays it if they're free and can get there, unless I play it myself,
+   or it would cost the scene or a higher-billed choice.
+8. I throw only the one that I named, and only the way that I said. A throw never moves me, or ends
+   a friendship, a distraction or a choice. Whoever I throw travels no further in that turn, even if
+   it costs the scene.
+9. The quest goes on regardless. Every scene is played or openly dropped, on time, and I hear of it
    wherever I am. After I quit, a drop is open enough if the ballad and the credits both tell of it.
-7. The ballad credits everyone with what they played, and nobody with anything else.
-8. My day ends early only if I type QUIT, or my input ends.
-9. Whatever I was last told about the next scene, that it will be dropped or that it will be saved,
-   comes true if I only wait.
-10. Whoever I chose for a part plays it if they're free and can get there, unless I play it myself,
-    or it would cost the scene or a higher-billed choice.
-11. A friend plays no part but the one that I chose for them, and is never moved to play it.
-12. I throw only the one that I named, and only the way that I said.
-13. A throw never moves me, or ends a friendship, a distraction or a choice.
-14. I walk only on a line that has a verb for walking, is a direction, or asks for lunch.
-15. RELEASE NAME takes no time and changes nothing. It could mean DROP or DISMISS, so it gets a hint.
-16. Every label of someone who's distracted says until when.
-17. Lunch mentions the cook as serving only if she's at the inn as I sit down, before anyone moves
+10. Whatever I was last told about the next scene, that it will be dropped or that it will be saved,
+    comes true if I only wait.
+11. The ballad credits everyone with what they played, and nobody with anything else.
+12. My day ends early only if I type QUIT, or my input ends.
+13. RELEASE NAME takes no time and changes nothing. It could mean DROP or DISMISS, so it gets a hint.
+14. Every label of someone who's distracted says until when.
+15. Lunch mentions the cook as serving only if she's at the inn as I sit down, before anyone moves
     in that turn. She needn't be free.
-18. Whoever I throw travels no further in that turn, even if it costs the scene.
-19. A friend who's at the stage for the part that I chose covers that part. Nobody is called in case
-    I dismiss them, even if it costs the scene.
 
 ## Other rules that a player would notice
 - The day runs from 11:30 to 8:00 in turns of ten minutes, with a scene on each hour from noon. You
@@ -46,6 +38,8 @@
 - Meddling is never guessed at. It takes a set phrase, such as "pick the goose up" or "give the
   troll a pie", so "get into the wheelbarrow" and "drop the squire at the inn" do nothing. Nor does
   "act up" perform, or "run off the bridge" walk you there.
+- "To the north" is a direction, so it walks. A place's name with no verb gets a hint, even if
+  you're there already.
 - You start with one pie, and lunch makes it three. A friend costs a pie, and refuses all roles but
   the one that you chose for them, which they can only be cast in while they're at the stage. A
   creature who's your friend follows you, even while distracted, and a prop stays where it is.
