@@ -131,6 +131,7 @@ test "the actors have their own ways of being meddled with" {
   expect play(["talk to squire"]).1.contains("I know all your lines")
   expect play(["talk to dragon"]).1.contains("The dragon is in the cave, and you are not.")
   expect play(["ride ostrich"]).1.contains("with the ease of long practice, off")
+  expect play(["go pond", "ride goose"]).1.starts_with("The goose is not built for it.")
   expect play(["distract ostrich"]).1.contains("leaves her mind. (Distracted until 1:00.)")
   expect play(["east", "befriend baguette"]).1.contains("(The baguette will stay put")
 }
@@ -574,11 +575,13 @@ const no_blade_is_free: List<Str> = [
 ]
 
 test "whoever you throw goes no further in that turn, even if it costs the scene" {
-  lines = no_blade_is_free
-  expect play(lines + ["wait", "wait", "wait", "wait", "throw mop south"]).1
-    .contains("Scene III, The Gift: DROPPED")
-  expect play(lines + ["go wood", "wait", "wait", "wait", "drop mop"]).1
-    .contains("holding aloft the mop")
+  thrown = no_blade_is_free + ["wait", "wait", "wait", "wait", "throw mop south"]
+  expect play(thrown).1.contains("Scene III, The Gift: DROPPED")
+  expect play(thrown + ["look mop"]).1.starts_with("The mop is in the wood.")
+
+  put_down = no_blade_is_free + ["go wood", "wait", "wait", "wait", "drop mop"]
+  expect play(put_down).1.contains("holding aloft the mop")
+  expect play(put_down + ["look mop"]).1.starts_with("The mop is at the pond.")
 }
 
 test "nobody is called in case you dismiss a friend from their part, even if it costs the scene" {
@@ -587,8 +590,111 @@ test "nobody is called in case you dismiss a friend from their part, even if it 
     "wait", "wait", "wait", "dismiss goose",
   ]
   expect play(no_blade_is_free + ["cast goose as hero"] + afternoon).1
-    .contains("Scene VII, The Battle: DROPPED")
+    .contains("Scene VII, The Battle: DROPPED === There are too few players to go round")
   expect play(no_blade_is_free + ["wait"] + afternoon).1.contains("Scene VII, The Battle ===")
+}
+
+test "stand-bys save the last scene of a day of heckling" {
+  lines: List<Str> = [
+    "carry ostrich",
+    "distract squire",
+    "distract goat",
+    "carry goose",
+    "distract cook",
+    "go wood",
+    "befriend wizard",
+    "distract owl",
+    "nap",
+    "go castle",
+    "distract crown",
+    "distract dragon",
+    "distract bucket",
+    "go bridge",
+    "distract goat",
+    "distract wheelbarrow",
+    "distract troll",
+    "distract squire",
+    "lunch",
+    "befriend owl",
+    "distract baguette",
+    "go cave",
+    "befriend dragon",
+    "befriend cook",
+    "distract scarecrow",
+    "go tower",
+    "distract troll",
+    "distract squire",
+    "distract turnip",
+    "wait",
+  ]
+  expect play(lines).1.contains("A distraction will wear off in time to save Scene IX.")
+
+  ending = paragraphs(lines + ["nap"])
+  expect ending[1..4] == [
+    "Exit the goat, for the castle.",
+    "The scarecrow is no longer distracted.",
+    "Scene IX is back on, with the hedgehog as the Hero, the scarecrow as the Fair Captive, "
+      + "the goat as the Wise Mentor and the bucket as the Diadem of Ages.",
+  ]
+  expect ending.has("=== 8:00 Scene IX, The Coronation ===")
+}
+
+test "a hero who turns up for everything gets the epic as written" {
+  morning: List<Str> = ["perform", "go wood", "perform", "go pond", "perform"]
+  expect_refused(
+    morning,
+    "perform",
+    "The Hero isn't in Scene IV, The Abduction. The narrator is touched that you asked.",
+  )
+
+  (_, answer) = play(
+    morning + [
+      "nap", "go bridge", "perform", "go inn", "perform", "go cave", "perform", "go tower",
+      "perform",
+      "go castle", "perform",
+    ]
+  )
+  expect answer.contains("That went exactly as written. So did the whole thing.")
+  expect answer.contains("THE CREDITS You the Hero (I, II, III, V, VI, VII, VIII, IX) The ostrich")
+}
+
+test "meddling that's refused says why, and takes no time" {
+  expect_refused(
+    [],
+    "dismiss squire",
+    "You can only dismiss a friend, and the squire is merely a colleague.",
+  )
+  expect_refused([], "drop squire", "You aren't carrying the squire.")
+
+  var lines: List<Str> = ["carry ostrich"]
+  expect_refused(lines, "carry ostrich", "You are already carrying the ostrich.")
+  expect_refused(
+    lines,
+    "carry squire",
+    "You can't manage the squire as well as the ostrich. DROP something first.",
+  )
+
+  lines.push("befriend ostrich")
+  expect_refused(lines, "befriend ostrich", "You and the ostrich could hardly be closer.")
+  expect_refused(
+    lines,
+    "befriend squire",
+    "The squire is open to friendship, but you are out of pies. Have LUNCH.",
+  )
+}
+
+test "a day that ends on the way to lunch has the ballad, and no lunch in it" {
+  lines: List<Str> = ["carry ostrich", "befriend ostrich", "go tower"]
+  expect_refused(
+    lines,
+    "perform",
+    "Scene II, The Prophecy, is in the wood. You'd have to be there too.",
+  )
+
+  ending = paragraphs(lines + List.filled(7, "nap"[..]) + ["wait", "wait", "wait", "wait", "lunch"])
+  expect ending[..2]
+    == ["You set off for the inn with the ostrich.", "=== 8:00 Scene IX, The Coronation ==="]
+  expect ending.any(paragraph => paragraph.ends_with("And never stopped for lunch."))
 }
 
 const walk_hint = "To walk there, say GO PLACE. MAP shows where it is."
@@ -627,8 +733,58 @@ test "RELEASE could mean DROP or DISMISS, so it gets a hint and changes nothing"
   expect_refused(
     held[..each(3, 2, 1, 0)],
     each("release goose", "Release the goose!"),
-    "The narrator daren't guess. Say CARRY, DROP, BEFRIEND, DISMISS or DISTRACT, and then just the name.",
+    say_just_the_name,
   )
+}
+
+const not_in_the_script = "The narrator can't find that in the script. HELP lists what you can do."
+const to_whom = "To whom, or what? LOOK shows who's here, and WHO lists everyone."
+
+const say_just_the_name = "The narrator daren't guess. Say CARRY, DROP, BEFRIEND, DISMISS or DISTRACT, and then just the name."
+
+test "each odd phrase has its own reply, and takes no time" {
+  (line, reply): (Str, Str) = each(
+    ("go racecourse", "You are already at the racecourse."),
+    ("find castle", to_whom),
+    ("release", to_whom),
+    ("release the narrator", "\"Better heroes than you have tried,\" says the narrator."),
+    ("release ostrich and squire", "One at a time, please."),
+    ("get off the ostrich", say_just_the_name),
+    ("get the squire a pie", say_just_the_name),
+    (
+      "give the squire the sword",
+      "The only gift that anyone wants is a pie. You can DROP anything else.",
+    ),
+    ("act up", not_in_the_script),
+    ("run off the bridge", "Go where? MAP shows the places."),
+    ("off the bridge", not_in_the_script),
+    (
+      "eat the ostrich",
+      "The ostrich is a colleague, and protected by the union. Have LUNCH instead.",
+    ),
+  )
+  expect_refused([], line, reply)
+}
+
+test "a roundabout phrase gets the same answer as the plain one" {
+  var game = Game(), plain_game = Game()
+  for (line, plain_line) in [
+    ("get back on", "ride ostrich"),
+    ("ask the squire about the ostrich", "talk squire"),
+    ("ostrich?", "look ostrich"),
+    ("look at the hero with the squire", "look hero"),
+    ("to the north", "north"),
+    ("wander off to the lake", "go pond"),
+    ("pick the sword up", "carry sword"),
+    ("give a pie to the naiad", "befriend naiad"),
+    ("heckle the naiad with the sword", "distract naiad"),
+    ("send the naiad away", "dismiss naiad"),
+    ("put the sword down", "drop sword"),
+  ] {
+    expect game.respond(line).lines == plain_game.respond(plain_line).lines
+  }
+
+  expect clock.show(game.epic.world.now) == "12:50"
 }
 
 fn random_line(edit rng: random.Rng, game: Game) -> Text {
