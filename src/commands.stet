@@ -40,10 +40,14 @@ pub type Confusion =
   | no_ballad_yet
   | leave_or_quit
 
+// Whom a verb is aimed at.
+type Target = narrator | actor(Actor)
+
 // These words never change what a line means.
 const fillers: [Str] = ["the", "a", "an", "my", "some", "please", "this", "that"]
 
-// These can, as in "get off the ostrich", so they're only passed over where that does no harm.
+// These can, as in "get off the ostrich", so they're only passed over where that does no harm. A
+// line's other words are its keywords.
 const particles: [Str] = [
   "to", "at", "for", "until", "on", "in", "into", "up", "off", "down", "away", "around", "back",
 ]
@@ -54,9 +58,9 @@ pub spec fn says_quit(line: Str) -> Bool { typed_words(line).join(" ") == "quit"
 
 // Whether the line begins with a verb for walking, is a direction, or asks for lunch.
 pub spec fn asks_to_walk(line: Str) -> Bool {
-  words = typed_words(line).filter(word => not particles.has(word))
-  phrase = words.join(" ")
-  (words is [first, ..] and first is "go" | "walk" | "run" | "visit" | "wander")
+  keywords = typed_words(line).filter(word => not particles.has(word))
+  phrase = keywords.join(" ")
+  (keywords is [first, ..] and first is "go" | "walk" | "run" | "visit" | "wander")
     or phrase is "north" | "east" | "south" | "west" | "n" | "e" | "s" | "w"
     or phrase is "lunch" | "eat" | "go lunch" | "eat lunch" | "have lunch" | "get lunch"
       | "get pies"
@@ -72,46 +76,34 @@ pub fn parse(line: Str) -> Command {
   claim if succeeds and result is :go(_) | :head(_) | :seek(_) | :lunch { asks_to_walk(line) }
   claim if succeeds and result is :apply(:dismiss, _) { asks_to_dismiss(line) }
 
-  typed = typed_words(line)
-  if exact_phrase(typed.join(" ")) is some(command) { return command }
-  words = typed.filter(word => not particles.has(word))
-  if whole_phrase(words.join(" ")) is some(command) { return command }
-  [first, ..] = words else fail Confusion.unknown_verb
-  rest = words[1..]
-  if first is "go" | "walk" | "run" | "visit" | "wander" {
-    return destination(rest.join(" "), typed) else fail Confusion.no_destination
+  all_words = typed_words(line)
+  keywords = all_words.filter(word => not particles.has(word))
+
+  // Stock phrases have to come before verbs, since some begin with one, as "take a nap" does.
+  if phrase_barring_particles(all_words.join(" ")) is some(command) { return command }
+  if phrase_ignoring_particles(keywords.join(" ")) is some(command) { return command }
+
+  // No word has two arms, so their order doesn't matter.
+  [first, ..] = keywords else fail Confusion.unknown_verb
+  rest = keywords[1..]
+  match first {
+    "go" | "walk" | "run" | "visit" | "wander" => walking(rest.join(" "), all_words)
+    "examine" | "x" | "look" | "l" | "where" | "find" => looking(rest)
+    "talk" | "speak" | "ask" | "greet" => aimed(:talk, rest)
+    "ride" | "mount" => aimed(:ride, rest)
+    "eat" => aimed(:taste, rest)
+    "carry" | "take" | "grab" | "pick" | "steal" | "kidnap" => meddling(:carry, rest, all_words)
+    "drop" | "put" => meddling(:put_down, rest, all_words)
+    "befriend" | "feed" => meddling(:befriend, rest, all_words)
+    "dismiss" | "send" => meddling(:dismiss, rest, all_words)
+    "distract" | "heckle" => meddling(:distract, rest, all_words)
+    "get" => getting(rest, all_words)
+    "give" => giving(rest, all_words)
+    "release" => releasing(rest)
+    "cast" => casting(all_words) else fail Confusion.unclear_cast
+    "throw" => throwing(all_words) else fail Confusion.unclear_throw
+    else => without_verb(keywords, all_words)
   }
-
-  if first == "cast" { return casting(typed) else fail Confusion.unclear_cast }
-  if first == "throw" { return throwing(typed) else fail Confusion.unclear_throw }
-  if first == "get" and typed.has("on") {
-    return :apply(:ride, if rest.is_empty() { :ostrich } else { object(rest) })
-  }
-
-  // There's nothing to give but pies.
-  if first == "give" and not rest.has("pie") { fail Confusion.not_a_gift }
-  if verb_named(first) is some(verb) {
-    if verb is :examine and part_looked_at(rest) is some(part) { return :look_part(part) }
-    if addressed(rest).has("narrator") { return :pester_narrator(verb) }
-    actor = object(rest)
-
-    // It could mean DROP or DISMISS.
-    if first == "release" { fail Confusion.not_plain }
-    if verb is :carry | :put_down | :befriend | :dismiss | :distract {
-      // A wrong guess would make you do something that you didn't ask to.
-      if not set_phrases(verb).has(shape(typed, actor)) { fail Confusion.not_plain }
-    }
-
-    return :apply(verb, actor)
-  }
-
-  if Actor.from_name(words.join(" ")) is some(actor) { return :apply(:examine, actor) }
-  if part_named(words) is some(part) { return :look_part(part) }
-
-  // A place with no verb may be a question, and a walk can't be undone.
-  walk = destination(words.join(" "), typed) else fail Confusion.unknown_verb
-  if walk is not :head(_) { fail Confusion.place_alone }
-  walk
 }
 
 // Returns the words that matter, in lower case and without their punctuation.
@@ -125,10 +117,63 @@ fn typed_words(line: Str) -> List<Text> {
   words
 }
 
-// Returns the line as far as any "with", with X for the actor's name. No typed word has a capital.
-fn shape(typed: [Text], actor: Actor) -> Text {
-  end = if typed.find("with") is some(at) { at + 1 } else { typed.size }
-  typed[..end].map(word => if word == actor.name { "X" } else { word[..] }).join(" ")
+// A particle would make these mean something else, as in "act up".
+fn phrase_barring_particles(phrase: Str) -> Command? {
+  match phrase {
+    "quit" => :quit
+    "ballad" => fail Confusion.no_ballad_yet
+    "exit" | "q" => fail Confusion.leave_or_quit
+    "perform" | "act" | "volunteer" | "play hero" | "be hero" => :perform
+    else => none
+  }
+}
+
+fn phrase_ignoring_particles(phrase: Str) -> Command? {
+  match phrase {
+    "" | "look" | "l" => :look
+    "map" | "m" | "look map" => :map
+    "plot" | "news" | "scenes" | "time" => :plot
+    "who" | "cast" | "troupe" => :troupe
+    "inventory" | "inv" | "i" | "friends" | "look me" | "x me" => :inventory
+    "help" | "h" => :help
+    "wait" | "z" => :wait
+    "nap" | "take nap" | "sleep" | "watch" | "watch scene" | "wait scene" | "wait curtain" => :nap
+    "lunch" | "eat" | "go lunch" | "eat lunch" | "have lunch" | "get lunch" | "get pies" => :lunch
+    else => none
+  }
+}
+
+fn walking(goal: Str, all_words: [Text]) -> Command {
+  if direction_named(goal) is some(direction) { return :head(direction) }
+  if place_named(goal) is some(place) and not is_leaving(goal, all_words) { return :go(place) }
+  if Actor.from_name(goal) is some(actor) and not is_leaving(goal, all_words) {
+    return :seek(actor)
+  }
+
+  fail Confusion.no_destination
+}
+
+// "Run off the bridge" doesn't ask to go to the bridge, though "run off north" does go north.
+fn is_leaving(name: Str, all_words: [Text]) -> Bool {
+  line = all_words.join(" ")
+  line.contains("off {name}") or line.contains("away {name}")
+}
+
+fn looking(rest: [Text]) -> Command {
+  if part_looked_at(rest) is some(part) { :look_part(part) } else { aimed(:examine, rest) }
+}
+
+// These verbs change nothing, so it's enough that the line names someone.
+fn aimed(verb: Verb, rest: [Text]) -> Command {
+  :actor(actor) = target(rest) else return :pester_narrator(verb)
+  :apply(verb, actor)
+}
+
+// A wrong guess would make you do something that you didn't ask to, so this takes a set phrase.
+fn meddling(verb: Verb, rest: [Text], all_words: [Text]) -> Command {
+  :actor(actor) = target(rest) else return :pester_narrator(verb)
+  if not set_phrases(verb).has(shape(all_words, actor)) { fail Confusion.not_plain }
+  :apply(verb, actor)
 }
 
 // The ways to ask for each kind of meddling.
@@ -148,56 +193,55 @@ table set_phrases(verb: Verb) -> [Str] {
   else      => []
 }
 
-// A particle would make these mean something else, as in "act up".
-fn exact_phrase(phrase: Str) -> Command? {
-  match phrase {
-    "quit" => :quit
-    "ballad" => fail Confusion.no_ballad_yet
-    "exit" | "q" => fail Confusion.leave_or_quit
-    "perform" | "act" | "volunteer" | "play hero" | "be hero" => :perform
-    else => none
-  }
+// Returns the line as far as any "with", with X for the actor's name. No typed word has a capital.
+fn shape(all_words: [Text], actor: Actor) -> Text {
+  end = if all_words.find("with") is some(at) { at + 1 } else { all_words.size }
+  all_words[..end].map(word => if word == actor.name { "X" } else { word[..] }).join(" ")
 }
 
-fn whole_phrase(phrase: Str) -> Command? {
-  match phrase {
-    "" | "look" | "l" => :look
-    "map" | "m" | "look map" => :map
-    "plot" | "news" | "scenes" | "time" => :plot
-    "who" | "cast" | "troupe" => :troupe
-    "inventory" | "inv" | "i" | "friends" | "look me" | "x me" => :inventory
-    "help" | "h" => :help
-    "wait" | "z" => :wait
-    "nap" | "take nap" | "sleep" | "watch" | "watch scene" | "wait scene" | "wait curtain" => :nap
-    "lunch" | "eat" | "go lunch" | "eat lunch" | "have lunch" | "get lunch" | "get pies" => :lunch
-    else => none
-  }
+// GET means CARRY and GET ON means RIDE. With no name, as in "get back on", that's the ostrich.
+fn getting(rest: [Text], all_words: [Text]) -> Command {
+  if not all_words.has("on") { return meddling(:carry, rest, all_words) }
+  :apply(:ride, if rest.is_empty() { :ostrich } else { actor_addressed(rest) })
 }
 
-fn verb_named(word: Str) -> Verb? {
-  match word {
-    "examine" | "x" | "look" | "l" | "where" | "find" => :examine
-    "talk" | "speak" | "ask" | "greet" => :talk
-    "carry" | "take" | "get" | "grab" | "pick" | "steal" | "kidnap" => :carry
-    "drop" | "put" => :put_down
-    "befriend" | "feed" | "give" => :befriend
-    "dismiss" | "release" | "send" => :dismiss
-    "distract" | "heckle" => :distract
-    "ride" | "mount" => :ride
-    "eat" => :taste
-    else => none
+// There's nothing to give but pies.
+fn giving(rest: [Text], all_words: [Text]) -> Command {
+  if not rest.has("pie") { fail Confusion.not_a_gift }
+  meddling(:befriend, rest, all_words)
+}
+
+// RELEASE could mean DROP or DISMISS, so it does neither. The narrator has one answer to both.
+fn releasing(rest: [Text]) -> Command {
+  match target(rest) {
+    :narrator => :pester_narrator(:dismiss)
+    :actor(_) => fail Confusion.not_plain
   }
 }
 
 // Like meddling, casting is never guessed at.
-fn casting(typed: [Text]) -> Command? {
-  ["cast", name, "as", ..] = typed else return none
-  :cast(try Actor.from_name(name), try part_named(typed[3..]))
+fn casting(all_words: [Text]) -> Command? {
+  ["cast", name, "as", ..] = all_words else return none
+  :cast(try Actor.from_name(name), try part_named(all_words[3..]))
 }
 
-fn throwing(typed: [Text]) -> Command? {
-  ["throw", name, way] = typed else return none
+fn throwing(all_words: [Text]) -> Command? {
+  ["throw", name, way] = all_words else return none
   :throw(try Actor.from_name(name), try direction_named(way))
+}
+
+// A name alone is looked at, and a direction is walked. A place gets a hint, since it may be a
+// question, and a walk can't be undone.
+fn without_verb(keywords: [Text], all_words: [Text]) -> Command {
+  name = keywords.join(" ")
+  if Actor.from_name(name) is some(actor) { return :apply(:examine, actor) }
+  if part_named(keywords) is some(part) { return :look_part(part) }
+  if direction_named(name) is some(direction) { return :head(direction) }
+  if place_named(name) is not none and not is_leaving(name, all_words) {
+    fail Confusion.place_alone
+  }
+
+  fail Confusion.unknown_verb
 }
 
 fn direction_named(word: Str) -> Direction? {
@@ -210,25 +254,40 @@ fn direction_named(word: Str) -> Direction? {
   }
 }
 
-fn destination(phrase: Str, typed: [Text]) -> Command? {
-  command = try whereabouts(phrase)
-
-  // "Run off north" goes north, but "run off the bridge" doesn't go to the bridge.
-  line = typed.join(" ")
-  is_leaving = line.contains("off {phrase}") or line.contains("away {phrase}")
-  if is_leaving and command is not :head(_) { none } else { command }
+fn place_named(name: Str) -> Place? {
+  match name {
+    "lake" => :pond
+    "woods" | "forest" => :wood
+    "pub" | "tavern" => :inn
+    else => Place.from_name(name)
+  }
 }
 
-fn whereabouts(phrase: Str) -> Command? {
-  if Place.from_name(phrase) is some(place) { return :go(place) }
-  if Actor.from_name(phrase) is some(actor) { return :seek(actor) }
-  if direction_named(phrase) is some(direction) { return :head(direction) }
-  match phrase {
-    "lake" => :go(:pond)
-    "woods" | "forest" => :go(:wood)
-    "pub" | "tavern" => :go(:inn)
-    else => none
-  }
+// Returns the part whose short name or full title is just these words.
+fn part_named(words: [Text]) -> Part? {
+  if words is [word] and Part.from_name(word) is some(part) { return part }
+  Part.all.first_where(part => words == typed_titles[Int(part)])
+}
+
+// Returns none if the words name no part, or name someone as well. Each part's title has its short
+// name in it.
+fn part_looked_at(words: [Text]) -> Part? {
+  names = before_any_aside(words, word => is_someone(word) or Part.from_name(word) is not none)
+  if names.any(word => is_someone(word)) { return none }
+  named = Part.all.filter(part => names.has(part.name))
+  if named.size > 1 { fail Confusion.several_actors }
+  named.first()
+}
+
+fn target(words: [Text]) -> Target {
+  if addressed(words).has("narrator") { :narrator } else { :actor(actor_addressed(words)) }
+}
+
+fn actor_addressed(words: [Text]) -> Actor {
+  names = addressed(words)
+  named = Actor.all.filter(actor => names.has(actor.name))
+  if named.size > 1 { fail Confusion.several_actors }
+  named.first() else fail Confusion.no_actor
 }
 
 // Returns the words that say whom it's done to, as "dragon" does in "distract dragon with mop".
@@ -245,27 +304,4 @@ fn before_any_aside(words: [Text], is_name: fn(Str) -> Bool) -> [Text] {
   }
 
   words
-}
-
-fn object(words: [Text]) -> Actor {
-  names = addressed(words)
-  named = Actor.all.filter(actor => names.has(actor.name))
-  if named.size > 1 { fail Confusion.several_actors }
-  named.first() else fail Confusion.no_actor
-}
-
-// Returns none if the words name no part, or name someone as well. Each part's title has its short
-// name in it.
-fn part_looked_at(words: [Text]) -> Part? {
-  names = before_any_aside(words, word => is_someone(word) or Part.from_name(word) is not none)
-  if names.any(word => is_someone(word)) { return none }
-  named = Part.all.filter(part => names.has(part.name))
-  if named.size > 1 { fail Confusion.several_actors }
-  named.first()
-}
-
-// Returns the part whose short name or full title is just these words.
-fn part_named(words: [Text]) -> Part? {
-  if words is [word] and Part.from_name(word) is some(part) { return part }
-  Part.all.first_where(part => words == typed_titles[Int(part)])
 }
