@@ -33,7 +33,7 @@ test "nobody is toasted if nothing was played" {
 }
 
 test "each verse names its whole cast, and nobody else" (seed: u32) {
-  epic = plays.play_at_random(seed, (_, _, _) => {})
+  epic = plays.random_day(seed)
   ballad = sung(epic)
   for at, outcome in epic.record {
     text = verse(Scene.all[at], outcome)
@@ -116,7 +116,7 @@ test "the ballad is true when scenes were dropped" { expect_true_ballad(plays.he
 
 test "the ballad is true of any day" (seed: u32) {
   var lunches = 0
-  epic = plays.play_at_random(seed, (_, action, _) => {
+  epic = plays.play_at_random(:wanderer, seed, (_, action, _) => {
     if action is :eat { lunches += 1 }
   })
 

@@ -65,9 +65,7 @@ test "the printed credits are accurate when scenes were dropped" {
   expect_accurate(plays.heckled())
 }
 
-test "the printed credits are accurate" (seed: u32) {
-  expect_accurate(plays.play_at_random(seed, (_, _, _) => {}))
-}
+test "the printed credits are accurate" (seed: u32) { expect_accurate(plays.random_day(seed)) }
 
 test "each kind of meddling has its own line, which still lists those you let go" {
   entries = printed(plays.finished([
@@ -98,7 +96,7 @@ test "everyone that you ever chose is credited once, after those you carried" {
 
 test "the credits list exactly whom you befriended, distracted, carried and cast" (seed: u32) {
   var taken = List<Action>()
-  entries = printed(plays.play_at_random(seed, (_, action, _) => taken.push(action)))
+  entries = printed(plays.play_at_random(:wanderer, seed, (_, action, _) => taken.push(action)))
   for actor in Actor.all {
     for (label, deed) in [
       ("You befriended", Action.befriend(actor)),

@@ -38,7 +38,7 @@ test "a hero who turns up for everything gets the epic as written" {
 }
 
 test "a cast that you leave alone arrives in time" (seed: u32) {
-  _ = plays.play_at_random(seed, (_, _, now) => {
+  _ = plays.play_at_random(:wanderer, seed, (_, _, now) => {
     scene = now.next_scene() else return
     if callsheet.cast_scene(now.world, scene) is not :cast(_) { return }
     var later = copy now
@@ -49,7 +49,7 @@ test "a cast that you leave alone arrives in time" (seed: u32) {
 
 test "you only appear in scenes that you asked for" (seed: u32) {
   var asked = List<Scene>()
-  epic = plays.play_at_random(seed, (_, action, _) => {
+  epic = plays.play_at_random(:wanderer, seed, (_, action, _) => {
     if action is :volunteer(scene) { asked.push(scene) }
   })
 
@@ -153,7 +153,7 @@ fn expect_best_cast_plays(epic: Epic) {
 test "if you stand by, the best cast to be had plays, even in a scene that's short now" (
   seed: u32,
 ) {
-  _ = plays.sabotage_at_random(seed, (_, _, epic) => expect_best_cast_plays(epic))
+  _ = plays.play_at_random(:saboteur, seed, (_, _, epic) => expect_best_cast_plays(epic))
 }
 
 test "a scene that's short isn't lost because one stand-by was called for two parts" {
@@ -224,7 +224,7 @@ test "if you let someone go or turn up late, the best cast that could have been 
   seed: u32,
 ) {
   var rng = random.new(seed)
-  _ = plays.sabotage_at_random(seed, (_, _, epic) => {
+  _ = plays.play_at_random(:saboteur, seed, (_, _, epic) => {
     expect_best_cast_after_relenting(epic, edit rng)
   })
 }
@@ -233,7 +233,7 @@ test "on a day of casting, the best cast to be had plays whether you stand by or
   seed: u32,
 ) {
   var rng = random.new(seed)
-  _ = plays.direct_at_random(seed, (_, _, epic) => {
+  _ = plays.play_at_random(:director, seed, (_, _, epic) => {
     expect_best_cast_plays(epic)
     expect_best_cast_after_relenting(epic, edit rng)
   })
@@ -242,7 +242,7 @@ test "on a day of casting, the best cast to be had plays whether you stand by or
 test "a friend plays no part but the one that you chose, and is never moved to play it" (
   seed: u32,
 ) {
-  _ = plays.direct_at_random(seed, (before, action, after) => {
+  _ = plays.play_at_random(:director, seed, (before, action, after) => {
     scene = before.next_scene() else panic("a turn was taken")
     for friend in after.world.friends() {
       place = after.world.place_of(friend)
@@ -350,14 +350,14 @@ test "on a day of throwing, the best cast to be had plays whether you stand by o
   seed: u32,
 ) {
   var rng = random.new(seed)
-  _ = plays.throw_at_random(seed, (_, _, epic) => {
+  _ = plays.play_at_random(:thrower, seed, (_, _, epic) => {
     expect_best_cast_plays(epic)
     expect_best_cast_after_relenting(epic, edit rng)
   })
 }
 
 test "a throw takes one actor one road that way, and changes nothing else of yours" (seed: u32) {
-  _ = plays.throw_at_random(seed, (before, action, after) => {
+  _ = plays.play_at_random(:thrower, seed, (before, action, after) => {
     :throw(thrown, direction) = action else return
     (was, now) = (before.world, after.world)
     expect now.player.place == was.player.place and now.player.choices == was.player.choices

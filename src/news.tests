@@ -91,7 +91,7 @@ fn expect_every_scene_told(day: Epic) {
 test "every dropped scene is dropped openly" { expect_every_scene_told(plays.heckled()) }
 
 test "every scene is told, wherever you are" (seed: u32) {
-  expect_every_scene_told(plays.play_at_random(seed, (_, _, _) => {}))
+  expect_every_scene_told(plays.random_day(seed))
 }
 
 test "a resignation is news, and so is its arrival at lunch" {
@@ -107,7 +107,7 @@ test "someone who resigns after a scene isn't recast in it" {
 }
 
 test "the recasts that you hear of add up to the cast that plays" (seed: u32) {
-  _ = plays.play_at_random(seed, (before, _, after) => {
+  _ = plays.play_at_random(:wanderer, seed, (before, _, after) => {
     scene = before.next_scene() else panic("a turn was taken")
     is_curtain = after.next_scene() != scene
     roles = if is_curtain { after.record[Int(scene)].roles(scene) } else { after.call_sheet() }
@@ -138,7 +138,7 @@ fn true_forecast(epic: Epic, scene: Scene) -> Text {
 }
 
 test "the notice of a scene gives each part to whoever is cast in it" (seed: u32) {
-  _ = plays.play_at_random(seed, (before, _, after) => {
+  _ = plays.play_at_random(:wanderer, seed, (before, _, after) => {
     scene = after.next_scene() else return
     if before.next_scene() == scene { return }
     (_, some(notice)) =
@@ -152,7 +152,7 @@ test "the notice of a scene gives each part to whoever is cast in it" (seed: u32
 }
 
 test "you hear of each resignation, and of no other" (seed: u32) {
-  _ = plays.play_at_random(seed, (before, _, after) => {
+  _ = plays.play_at_random(:wanderer, seed, (before, _, after) => {
     news = news_between(before, after)
     for actor in Actor.all {
       has_resigned =
@@ -163,7 +163,7 @@ test "you hear of each resignation, and of no other" (seed: u32) {
 }
 
 test "you hear whenever a scene falls short, its forecast changes, or it's back on" (seed: u32) {
-  _ = plays.sabotage_at_random(seed, (before, _, after) => {
+  _ = plays.play_at_random(:saboteur, seed, (before, _, after) => {
     scene = before.next_scene() else panic("a turn was taken")
     was_short = callsheet.cast_scene(before.world, scene) is :short(_)
     now = after.record.get(Int(scene)) else callsheet.cast_scene(after.world, scene)
@@ -211,16 +211,16 @@ fn expect_traffic_told(before: Epic, action: Action, after: Epic) {
 }
 
 test "if you stay put, you see just who comes and goes, and what they leave for" (seed: u32) {
-  _ = plays.sabotage_at_random(seed, expect_traffic_told)
+  _ = plays.play_at_random(:saboteur, seed, expect_traffic_told)
 }
 
 test "on a day of throwing, you see every exit but those that you throw" (seed: u32) {
-  _ = plays.throw_at_random(seed, expect_traffic_told)
+  _ = plays.play_at_random(:thrower, seed, expect_traffic_told)
 }
 
 test "you hear that a distraction is over ninety minutes after you last caused it" (seed: u32) {
   var ends = Map<Actor, Int>()
-  _ = plays.sabotage_at_random(seed, (before, action, after) => {
+  _ = plays.play_at_random(:saboteur, seed, (before, action, after) => {
     if action is :distract(actor) { ends[actor] = before.world.now + 9 }
     expect named_in(news_between(before, after), "", "is no longer distracted")
       == Actor.all.filter(actor => ends.get(actor) == after.world.now)
@@ -229,7 +229,7 @@ test "you hear that a distraction is over ninety minutes after you last caused i
 
 test "whatever you were last told about the next scene comes true if you only wait" (seed: u32) {
   var is_promised = true  // The day opens with a cast for the first scene.
-  _ = plays.sabotage_at_random(seed, (before, _, after) => {
+  _ = plays.play_at_random(:saboteur, seed, (before, _, after) => {
     scene = after.next_scene() else return
     for sentence in news_between(before, after).split_text(". ") {
       if sentence.contains("Scene {scene.numeral} will be dropped") { is_promised = false }

@@ -8,6 +8,13 @@ import ./plot { Part, Scene }
 import ./troupe { Actor }
 import ./world { Action, World }
 
+// How a random day is played.
+pub type Style =
+  | wanderer  // Does anything that's allowed.
+  | saboteur  // Heckles, so that scenes are often short and those who are held often come free.
+  | director  // Heckles, and casts, befriends and carries those who could play in the next scene.
+  | thrower   // Heckles, and throws small things about in the last half hour before a curtain.
+
 // Takes the actions in order.
 pub fn after(actions: [Action]) -> Epic {
   var epic = Epic.new()
@@ -22,8 +29,94 @@ pub fn finished(actions: [Action]) -> Epic {
   epic
 }
 
+// Finds out whether the next scene would be played, by waiting for its curtain.
+pub fn is_played_if_you_wait(epic: Epic) -> Bool {
+  var later = copy epic
+  while later.record.size == epic.record.size { later.take_turn(:wait) }
+  later.record.last() is some(:cast(_))
+}
+
+// Plays a day as someone who hurries to each stage, and distracts whoever turns up to play there.
+pub fn heckled() -> Epic {
+  var epic = Epic.new()
+  while epic.next_scene() is some(scene) { epic.take_turn(heckle(epic.world, scene)) }
+  epic
+}
+
+// Returns the end of a wanderer's day.
+pub fn random_day(seed: u32) -> Epic {
+  play_at_random(:wanderer, seed, (_, _, _) => {})
+}
+
+// Plays a whole day at random, and shows each turn to `check`, with the epic before and after.
+pub fn play_at_random(style: Style, seed: u32, check: fn(Epic, Action, Epic)) -> Epic {
+  var epic = Epic.new(), rng = random.new(seed)
+  while epic.next_scene() is some(scene) {
+    before = copy epic
+    action = match style {
+      :wanderer => wander(epic, is_day_for_casting(seed), edit rng)
+      :saboteur => sabotage(epic, scene, is_day_for_casting(seed), edit rng)
+      :director => direct(epic, scene, edit rng)
+      :thrower => throw_about(epic, scene, edit rng)
+    }
+
+    epic.take_turn(action)
+    check(before, action, epic)
+  }
+
+  epic
+}
+
 // Some days are played with no CAST at all.
 fn is_day_for_casting(seed: u32) -> Bool { seed % 3 != 0 }
+
+fn wander(epic: Epic, may_cast: Bool, edit rng: random.Rng) -> Action {
+  rng.choice(legal_actions(epic, may_cast)) else panic("you can always wait")
+}
+
+// Some of those whom a saboteur holds are choices, and some of those are friends.
+fn sabotage(epic: Epic, scene: Scene, may_cast: Bool, edit rng: random.Rng) -> Action {
+  actions = legal_actions(epic, may_cast)
+  any_action = rng.choice(actions) else panic("you can always wait")
+  match rng.below(6) {
+    0 | 1 => any_action
+    2 => rng.choice(actions.filter(other => courts_a_choice(epic.world, other)))
+      else heckle(epic.world, scene)
+    else => heckle(epic.world, scene)
+  }
+}
+
+fn direct(epic: Epic, scene: Scene, edit rng: random.Rng) -> Action {
+  actions = legal_actions(epic, may_cast: true)
+  meddling = rng.choice(actions.filter(action => shapes_the_cast(epic.world, scene, action)))
+  if rng.below(2) == 0 and meddling is some(step) { step } else { heckle(epic.world, scene) }
+}
+
+fn throw_about(epic: Epic, scene: Scene, edit rng: random.Rng) -> Action {
+  is_late = clock.curtain(scene) - epic.world.now <= 3
+  actions = legal_actions(epic, may_cast: true).filter(action => match action {
+    :throw(_, _) => is_late
+    :carry(actor) | :befriend(actor) | :choose(actor, _) =>
+      actor.bulk == 1 and shapes_the_cast(epic.world, scene, action)
+    else => false
+  })
+
+  if rng.below(2) == 0 and rng.choice(actions) is some(step) {
+    step
+  } else {
+    heckle(epic.world, scene)
+  }
+}
+
+fn heckle(world: World, scene: Scene) -> Action {
+  if world.player.place != scene.stage { return :walk(world.player.place.toward(scene.stage)) }
+  :cast(cast) = callsheet.cast_scene(world, scene) else return :wait
+  for performer in cast {
+    if performer is :actor(actor) and world.is_here(actor) { return :distract(actor) }
+  }
+
+  :wait
+}
 
 fn legal_actions(epic: Epic, may_cast: Bool) -> List<Action> {
   var actions: List<Action> = [:wait, :eat]
@@ -56,37 +149,6 @@ fn legal_actions(epic: Epic, may_cast: Bool) -> List<Action> {
   actions
 }
 
-// Plays a whole day at random, and shows each turn to `check`, with the epic before and after.
-pub fn play_at_random(seed: u32, check: fn(Epic, Action, Epic)) -> Epic {
-  var epic = Epic.new(), rng = random.new(seed)
-  while epic.next_scene() is not none {
-    before = copy epic
-    actions = legal_actions(epic, is_day_for_casting(seed))
-    action = rng.choice(actions) else panic("you can always wait")
-    epic.take_turn(action)
-    check(before, action, epic)
-  }
-
-  epic
-}
-
-// Plays a day as someone who hurries to each stage, and distracts whoever turns up to play there.
-pub fn heckled() -> Epic {
-  var epic = Epic.new()
-  while epic.next_scene() is some(scene) { epic.take_turn(heckle(epic.world, scene)) }
-  epic
-}
-
-fn heckle(world: World, scene: Scene) -> Action {
-  if world.player.place != scene.stage { return :walk(world.player.place.toward(scene.stage)) }
-  :cast(cast) = callsheet.cast_scene(world, scene) else return :wait
-  for performer in cast {
-    if performer is :actor(actor) and world.is_here(actor) { return :distract(actor) }
-  }
-
-  :wait
-}
-
 // Whether the action makes a choice, befriends one, or gets a pie to befriend one with.
 fn courts_a_choice(world: World, action: Action) -> Bool {
   match action {
@@ -97,89 +159,13 @@ fn courts_a_choice(world: World, action: Action) -> Bool {
   }
 }
 
-// Plays a day as a heckler who sometimes acts at random, so that scenes are often short of players
-// and those who are held often come free. Some are choices, and some of those are friends. Shows
-// each turn to `check`, as `play_at_random` does.
-pub fn sabotage_at_random(seed: u32, check: fn(Epic, Action, Epic)) -> Epic {
-  var epic = Epic.new(), rng = random.new(seed)
-  while epic.next_scene() is some(scene) {
-    before = copy epic
-    actions = legal_actions(epic, is_day_for_casting(seed))
-    any_action = rng.choice(actions) else panic("you can always wait")
-    action = match rng.below(6) {
-      0 | 1 => any_action
-      2 => rng.choice(actions.filter(other => courts_a_choice(epic.world, other)))
-        else heckle(epic.world, scene)
-      else => heckle(epic.world, scene)
-    }
-
-    epic.take_turn(action)
-    check(before, action, epic)
-  }
-
-  epic
-}
-
-// Plays a day as someone who hurries to each stage to cast its scene, and to befriend and distract
-// those who could play in it. Shows each turn to `check`, as `play_at_random` does.
-pub fn direct_at_random(seed: u32, check: fn(Epic, Action, Epic)) -> Epic {
-  var epic = Epic.new(), rng = random.new(seed)
-  while epic.next_scene() is some(scene) {
-    before = copy epic
-    actions = legal_actions(epic, may_cast: true)
-    direction = rng.choice(actions.filter(action => is_direction(epic.world, scene, action)))
-    action = if rng.below(2) == 0 and direction is some(step) {
-      step
-    } else {
-      heckle(epic.world, scene)
-    }
-
-    epic.take_turn(action)
-    check(before, action, epic)
-  }
-
-  epic
-}
-
-fn is_direction(world: World, scene: Scene, action: Action) -> Bool {
+// Whether the action makes a choice for the scene, moves someone who could play in it, or helps to
+// befriend a choice.
+fn shapes_the_cast(world: World, scene: Scene, action: Action) -> Bool {
   match action {
     :choose(actor, part) => scene.parts.has(part) and not world.is_chosen(actor)
     :carry(actor) | :put_down(actor) | :throw(actor, _) =>
       scene.parts.any(part => plot.is_able(:actor(actor), part))
     else => courts_a_choice(world, action) and action is not :choose(_, _)
   }
-}
-
-// Plays a day as a heckler who picks up small things, and throws them about in the last half hour
-// before a curtain. Shows each turn to `check`, as `play_at_random` does.
-pub fn throw_at_random(seed: u32, check: fn(Epic, Action, Epic)) -> Epic {
-  var epic = Epic.new(), rng = random.new(seed)
-  while epic.next_scene() is some(scene) {
-    before = copy epic
-    is_late = clock.curtain(scene) - epic.world.now <= 3
-    actions = legal_actions(epic, may_cast: true).filter(action => match action {
-      :throw(_, _) => is_late
-      :carry(actor) | :befriend(actor) | :choose(actor, _) =>
-        actor.bulk == 1 and is_direction(epic.world, scene, action)
-      else => false
-    })
-
-    action = if rng.below(2) == 0 and rng.choice(actions) is some(step) {
-      step
-    } else {
-      heckle(epic.world, scene)
-    }
-
-    epic.take_turn(action)
-    check(before, action, epic)
-  }
-
-  epic
-}
-
-// Finds out whether the next scene would be played, by waiting for its curtain.
-pub fn is_played_if_you_wait(epic: Epic) -> Bool {
-  var later = copy epic
-  while later.record.size == epic.record.size { later.take_turn(:wait) }
-  later.record.last() is some(:cast(_))
 }

@@ -17,7 +17,7 @@ test "the ostrich's career advances, and no notice is repeated" {
 }
 
 test "each notice is about someone in the scene, in the part that they played" (seed: u32) {
-  record = plays.play_at_random(seed, (_, _, _) => {}).record
+  record = plays.random_day(seed).record
   for at, scene in Scene.all {
     :cast(cast) = record[at] else continue
     var fitting = List<Str>()

@@ -39,7 +39,7 @@ test "the program shows what was played, what was dropped and what's to come" {
 }
 
 test "the program gives each part to whoever played it" (seed: u32) {
-  epic = plays.play_at_random(seed, (_, _, _) => {})
+  epic = plays.random_day(seed)
   entries = shown((edit page) => program(epic, edit page)).unwrapped()
   for at, entry in entries.split_text("Scene ").list()[1..] {
     match epic.record[at] {
@@ -50,7 +50,7 @@ test "the program gives each part to whoever played it" (seed: u32) {
 }
 
 test "the program says whether a scene with no cast would be played if you waited" (seed: u32) {
-  _ = plays.sabotage_at_random(seed, (_, _, epic) => {
+  _ = plays.play_at_random(:saboteur, seed, (_, _, epic) => {
     scene = epic.next_scene() else return
     is_short = callsheet.cast_scene(epic.world, scene) is :short(_)
     is_played = plays.is_played_if_you_wait(epic)
@@ -67,13 +67,13 @@ test "the inventory has your pies, your load and your friends" {
 }
 
 test "everyone is listed in exactly one place" (seed: u32) {
-  epic = plays.play_at_random(seed, (_, _, _) => {})
+  epic = plays.random_day(seed)
   text = shown((edit page) => who(epic, edit page)).unwrapped()
   for actor in Actor.all { expect text.count(actor.title()) == 1 }
 }
 
 test "everyone is listed where they are" (seed: u32) {
-  epic = plays.play_at_random(seed, (_, _, _) => {})
+  epic = plays.random_day(seed)
   var rows = Map<Text, Text>(), label = ""
   for line in shown((edit page) => who(epic, edit page)).lines {
     if line.is_empty() { continue }
@@ -90,7 +90,7 @@ test "everyone is listed where they are" (seed: u32) {
 expect status(Epic(), :race) == "[11:30, at the racecourse. Scene I is here at 12:00.]"
 
 test "nobody is shown as cast, held or resigned unless they are" (seed: u32) {
-  _ = plays.sabotage_at_random(seed, (_, _, epic) => {
+  _ = plays.play_at_random(:saboteur, seed, (_, _, epic) => {
     text = shown((edit page) => who(epic, edit page)).unwrapped()
     for actor in Actor.all {
       hold = epic.world.hold_on(actor)
@@ -142,7 +142,7 @@ fn views_of(epic: Epic, actor: Actor) -> List<Page> {
 
 test "every label says until when for as long as a distraction lasts, and no longer" (seed: u32) {
   var ends = Map<Actor, Int>()
-  _ = plays.sabotage_at_random(seed, (before, action, epic) => {
+  _ = plays.play_at_random(:saboteur, seed, (before, action, epic) => {
     if action is :distract(actor) { ends[actor] = before.world.now + 9 }
     for actor, end in ends {
       if epic.world.now > end { continue }

@@ -31,7 +31,7 @@ test "a change of Hero is owned up to" {
 }
 
 test "whoever is said to have had a part when last seen did have it" (seed: u32) {
-  record = plays.play_at_random(seed, (_, _, _) => {}).record
+  record = plays.random_day(seed).record
   var last_seen = Map<Part, Performer>()
   for at, scene in Scene.all {
     :cast(cast) = record[at] else continue
