@@ -32,7 +32,7 @@ test "a hero who turns up for everything gets the epic as written" {
   for scene in Scene.all {
     for place in epic.world.player.place.route(scene.stage) { epic.take_turn(:walk(place)) }
     if scene.parts.has(:hero) { epic.take_turn(:volunteer(scene)) }
-    while epic.next_scene() == scene { epic.take_turn(:wait) }
+    epic = plays.at_curtain(epic, scene)
     expect epic.record.last() == :cast(scene.parts.map(part => part.original()))
   }
 }
@@ -41,9 +41,7 @@ test "a cast that you leave alone arrives in time" (seed: u32) {
   _ = plays.play_at_random(:wanderer, seed, (_, _, now) => {
     scene = now.next_scene() else return
     if callsheet.cast_scene(now.world, scene) is not :cast(_) { return }
-    var later = copy now
-    while later.next_scene() == scene { later.take_turn(:wait) }
-    expect later.record[Int(scene)] is :cast(_)
+    expect plays.is_played_if_you_wait(now, scene)
   })
 }
 
@@ -73,25 +71,13 @@ test "someone who has resigned stays wherever you leave them" {
     epic.take_turn(action)
   }
 
-  while epic.next_scene() is not none { epic.take_turn(:wait) }
-  expect epic.world.place_of(:wizard) == :market
+  expect plays.at_closing(epic).world.place_of(:wizard) == :market
 }
 
 test "the rest of the cast stand by for a scene that's short, so the right part is blamed" {
-  var epic = plays.after([
-    :walk(:inn),
-    :carry(:baguette),
-    :walk(:racecourse),
-    :walk(:pond),
-    :carry(:sword),
-    :befriend(:goose),
-    :walk(:wood),
-    :carry(:hedgehog),
-    :walk(:tower),
-    :carry(:mop),
-  ])
+  var epic = plays.after(plays.theft_of_every_blade)
   expect epic.casting_of(:gift) == :short(:nobody_for(:blade))
-  while epic.next_scene() == :gift { epic.take_turn(:wait) }
+  epic = plays.at_curtain(epic, :gift)
   expect epic.world.place_of(:ostrich) == :pond
   expect epic.record.last() == :short(:nobody_for(:blade))
 }
@@ -144,10 +130,8 @@ fn expect_outcome(outcome: Casting, best: List<Performer>?) {
 // Stands by until the next curtain, and expects the scene to be played as the model says.
 fn expect_best_cast_plays(epic: Epic) {
   scene = epic.next_scene() else return
-  var later = copy epic
-  while later.next_scene() == scene { later.take_turn(:wait) }
   shortlists = scene.parts.map(part => to_be_had(epic.world, scene, part))
-  expect_outcome(later.record[Int(scene)], first_cast(epic.world, scene, shortlists))
+  expect_outcome(plays.outcome_if_you_wait(epic, scene), first_cast(epic.world, scene, shortlists))
 }
 
 test "if you stand by, the best cast to be had plays, even in a scene that's short now" (
@@ -175,7 +159,7 @@ test "a scene that's short isn't lost because one stand-by was called for two pa
     :distract(:baguette),
   ])
   expect epic.casting_of(:gift) == :short(:nobody_for(:hero))
-  while epic.next_scene() == :gift { epic.take_turn(:wait) }
+  epic = plays.at_curtain(epic, :gift)
   expect epic.record.last() == :cast([:actor(:cook), :actor(:bucket), :actor(:mop)])
 }
 

@@ -33,18 +33,7 @@ test "a scene reaches you at lunch, with notice of the next" {
 }
 
 test "a scene in danger is announced, and so is its rescue" {
-  thefts: List<Action> = [
-    :walk(:inn),
-    :carry(:baguette),
-    :walk(:racecourse),
-    :walk(:pond),
-    :carry(:sword),
-    :befriend(:goose),
-    :walk(:wood),
-    :carry(:hedgehog),
-    :walk(:tower),
-    :carry(:mop),
-  ]
+  thefts = plays.theft_of_every_blade
   lost = news_of(thefts)
   expect lost.contains("The Blade of Destiny has to be brandished")
   expect lost.contains("Scene III will be dropped")
@@ -130,7 +119,7 @@ test "you can play the Hero with your arms full" {
 }
 
 fn true_forecast(epic: Epic, scene: Scene) -> Text {
-  if plays.is_played_if_you_wait(epic) {
+  if plays.is_played_if_you_wait(epic, scene) {
     "A distraction will wear off in time to save Scene {scene.numeral}."
   } else {
     "As things stand, Scene {scene.numeral} will be dropped."
@@ -241,6 +230,6 @@ test "whatever you were last told about the next scene comes true if you only wa
       if good_news.any(phrase => sentence.contains(phrase)) { is_promised = true }
     }
 
-    expect is_promised == plays.is_played_if_you_wait(after)
+    expect is_promised == plays.is_played_if_you_wait(after, scene)
   })
 }

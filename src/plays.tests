@@ -1,6 +1,6 @@
 // Helpers for tests that play the epic.
 import random
-import ./callsheet
+import ./callsheet { Casting }
 import ./clock
 import ./map { Direction }
 import ./narrator { Epic }
@@ -15,6 +15,20 @@ pub type Style =
   | director  // Heckles, and casts, befriends and carries those who could play in the next scene.
   | thrower   // Heckles, and throws small things about in the last half hour before a curtain.
 
+// Leaves nobody free to play the Blade in the Gift, with the mop as the last to be taken.
+pub const theft_of_every_blade: List<Action> = [
+  :walk(:inn),
+  :carry(:baguette),
+  :walk(:racecourse),
+  :walk(:pond),
+  :carry(:sword),
+  :befriend(:goose),
+  :walk(:wood),
+  :carry(:hedgehog),
+  :walk(:tower),
+  :carry(:mop),
+]
+
 // Takes the actions in order.
 pub fn after(actions: [Action]) -> Epic {
   var epic = Epic.new()
@@ -23,17 +37,28 @@ pub fn after(actions: [Action]) -> Epic {
 }
 
 // Takes the actions, and then waits out the day.
-pub fn finished(actions: [Action]) -> Epic {
-  var epic = after(actions)
-  while epic.next_scene() is not none { epic.take_turn(:wait) }
-  epic
+pub fn finished(actions: [Action]) -> Epic { at_closing(after(actions)) }
+
+// Returns the epic once you've waited out the day.
+pub fn at_closing(epic: Epic) -> Epic {
+  var later = copy epic
+  while later.next_scene() is not none { later.take_turn(:wait) }
+  later
 }
 
-// Finds out whether the next scene would be played, by waiting for its curtain.
-pub fn is_played_if_you_wait(epic: Epic) -> Bool {
+// Returns the epic once you've waited for this scene's curtain.
+pub fn at_curtain(epic: Epic, scene: Scene) -> Epic {
   var later = copy epic
-  while later.record.size == epic.record.size { later.take_turn(:wait) }
-  later.record.last() is some(:cast(_))
+  while later.next_scene() == scene { later.take_turn(:wait) }
+  later
+}
+
+pub fn outcome_if_you_wait(epic: Epic, scene: Scene) -> Casting {
+  at_curtain(epic, scene).record[Int(scene)]
+}
+
+pub fn is_played_if_you_wait(epic: Epic, scene: Scene) -> Bool {
+  outcome_if_you_wait(epic, scene) is :cast(_)
 }
 
 // Plays a day as someone who hurries to each stage, and distracts whoever turns up to play there.

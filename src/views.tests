@@ -53,7 +53,7 @@ test "the program says whether a scene with no cast would be played if you waite
   _ = plays.play_at_random(:saboteur, seed, (_, _, epic) => {
     scene = epic.next_scene() else return
     is_short = callsheet.cast_scene(epic.world, scene) is :short(_)
-    is_played = plays.is_played_if_you_wait(epic)
+    is_played = plays.is_played_if_you_wait(epic, scene)
     text = shown((edit page) => program(epic, edit page)).unwrapped()
     expect text.contains("Next, once a distraction wears off.") == (is_short and is_played)
     expect text.contains("Next, but it has no cast.") == not is_played
