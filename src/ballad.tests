@@ -76,10 +76,7 @@ test "a dropped scene's verse is about that scene" {
 fn expect_true_ballad(epic: Epic, lunches: Int) {
   var shown = Page()
   sing(epic, edit shown)
-  stanzas = shown.lines.join("\n")
-    .trim()
-    .split_text("\n\n")
-    .map(stanza => { stanza.words().list().join(" ") })
+  stanzas = wording.paragraphs(shown)
 
   // The title and the opening come before the nine scenes, and your verse and the toast follow.
   expect stanzas.size == 13

@@ -1,13 +1,11 @@
 import random
 import ./map { Direction }
 import ./plot { Part, Scene }
-
-// Returns the game after these lines, and its answer to the last of them.
-fn play(lines: [Str]) -> (Game, Text) {
-  var game = Game(), answer = ""
-  for line in lines { answer = game.respond(line).unwrapped() }
-  (game, answer)
+import ./typing {
+  answer_to, expect_refused, no_blade_is_free, paragraphs_after, play, repeated,
+  resigned_sword_in_your_arms,
 }
+import ./wording
 
 test "lunch takes you to the inn, and restocks your pies" {
   (game, _) = play(["befriend ostrich", "go to lunch"])
@@ -68,7 +66,7 @@ test "performing waits for the curtain, and only works on the stage" {
 }
 
 test "the Rescue speaks to you if you're the Hero, and of the Hero if you aren't" {
-  lines = List.filled(7, "nap"[..]) + ["go tower"]
+  lines = repeated("nap", 7) + ["go tower"]
   expect play(lines + ["perform"]).1
     .contains("You scaled the tower where the prince was languishing, and the two of you rode")
   expect play(lines + ["nap"]).1.contains("was languishing, and the two of them rode")
@@ -91,12 +89,6 @@ test "quitting plays out the day, and you keep hold of what you had" {
   )
 }
 
-// Returns the lines of the answer to the last of these lines.
-fn answer_to(lines: [Str]) -> List<Text> {
-  var game = play(lines[..lines.size - 1]).0
-  game.respond(lines[lines.size - 1]).lines
-}
-
 const ballad_reply = "The ballad is sung at the end of the day. PLOT shows the story so far."
 const exit_reply = "To leave here, GO somewhere. To end the day and hear the ballad, QUIT."
 
@@ -114,7 +106,7 @@ test "asking for the ballad or the exit gets a hint, and changes nothing" {
     ("q", exit_reply),
   )
   expect play([setup, line]).0.epic == play([setup]).0.epic
-  expect answer_to([setup, line]) == [reply, "", status]
+  expect answer_to([setup, line]).lines == [reply, "", status]
 }
 
 test "no word but QUIT ends the day, however it's dressed" {
@@ -142,7 +134,7 @@ test "you hear when a distraction wears off" {
 
 test "each lunch is different, and those who've resigned join you" {
   expect play(["lunch"]).1.contains("leek soup")
-  answer = play(List.filled(7, "lunch"[..])).1
+  answer = play(repeated("lunch", 7)).1
   expect answer.contains("lunch number 7")
   expect answer.contains("You share the table with the wizard, the naiad and the sword.")
 }
@@ -154,7 +146,7 @@ const cook_leaves_a_note =
   "You have a second lunch: a chop, with greens. You find it under a plate, with a note."
 
 test "the cook doesn't serve lunch while she's somewhere else" {
-  expect paragraphs(["go inn", "cast cook as hero", "lunch", "lunch"])[0]
+  expect paragraphs_after(["go inn", "cast cook as hero", "lunch", "lunch"])[0]
     == "{cook_leaves_a_note} {pies}"
 
   var game = play(["go inn", "carry cook", "go tower", "drop cook"]).0, lunches = List<Text>()
@@ -167,14 +159,15 @@ test "the cook doesn't serve lunch while she's somewhere else" {
 
 test "the cook serves lunch at the inn, whether or not she's free" {
   meddling = each("look", "carry cook", "befriend cook", "distract cook")
-  expect paragraphs(["lunch", meddling, "lunch"])[0].starts_with(cook_nods)
+  expect paragraphs_after(["lunch", meddling, "lunch"])[0].starts_with(cook_nods)
 }
 
 test "what counts is where the cook is as you sit down, before she comes or goes" {
-  leaving = paragraphs(["go inn", "cast cook as beast", "lunch", "nap", "nap", "lunch"])
+  leaving = paragraphs_after(["go inn", "cast cook as beast", "lunch", "nap", "nap", "lunch"])
   expect leaving[0].starts_with(cook_nods) and leaving[1].contains("Exit the cook")
 
-  arriving = paragraphs(["lunch", "cast cook as hero", "nap", "nap", "nap", "nap", "wait", "lunch"])
+  arriving =
+    paragraphs_after(["lunch", "cast cook as hero", "nap", "nap", "nap", "nap", "wait", "lunch"])
   expect arriving[0].starts_with(cook_leaves_a_note)
   expect arriving[1].starts_with("Enter") and arriving[1].contains("the cook")
 }
@@ -184,18 +177,13 @@ const cast_is_lost = "The narrator turns the cast list over, and the back is bla
 const will_be_dropped = "As things stand, Scene III will be dropped."
 const will_be_saved = "A distraction will wear off in time to save Scene III."
 
-// Returns the paragraphs of the answer to the last of these lines, each on one line.
-fn paragraphs(lines: [Str]) -> List<Text> {
-  answer_to(lines).join("\n").split_text("\n\n").map(text => text.words().list().join(" "))
-}
-
 test "a scene that a distraction's end will save isn't announced as about to be dropped" {
   lines: List<Str> = [
     "befriend ostrich", "distract squire", "distract goat", "distract goose", "distract cook",
     "go wood", "distract hedgehog",
   ]
-  expect paragraphs(lines).has("{cast_is_lost} As things stand, Scene II will be dropped.")
-  expect paragraphs(lines + ["wait"])
+  expect paragraphs_after(lines).has("{cast_is_lost} As things stand, Scene II will be dropped.")
+  expect paragraphs_after(lines + ["wait"])
     .has("Next, at the pond at 2:00: Scene III, The Gift. {no_hero} {will_be_saved}")
   expect play(lines + ["wait", "plot"]).1
     .contains("The Gift, at the pond. Next, once a distraction wears off.")
@@ -210,7 +198,7 @@ test "nor is a scene that loses its cast, if someone else will come to in time" 
     "befriend ostrich", "carry squire", "distract goat", "carry goose", "distract cook", "go wood",
     "perform", "distract hedgehog",
   ]
-  expect paragraphs(lines).has("{cast_is_lost} {will_be_saved}")
+  expect paragraphs_after(lines).has("{cast_is_lost} {will_be_saved}")
   expect play(lines + ["nap"]).1.contains("Scene III, The Gift ===")
 }
 
@@ -219,15 +207,15 @@ test "you hear when you've changed the forecast for a scene with no cast" {
     "carry ostrich", "befriend squire", "carry goose", "distract ostrich", "go wood",
     "distract cook", "distract wizard", "distract goat", "distract hedgehog",
   ]
-  expect paragraphs(lines).has("{cast_is_lost} {will_be_dropped}")
-  expect paragraphs(lines + ["drop ostrich"]) == [
+  expect paragraphs_after(lines).has("{cast_is_lost} {will_be_dropped}")
+  expect paragraphs_after(lines + ["drop ostrich"]) == [
     "You put the ostrich down, more or less the right way up.",
     will_be_saved,
     "[1:20, in the wood. Scene III is at the pond at 2:00.]",
   ]
 
   retaken = lines + ["drop ostrich", "carry ostrich"]
-  expect paragraphs(retaken) == [
+  expect paragraphs_after(retaken) == [
     "You pick up the ostrich. You both feel that it works better this way round.",
     "The ostrich is no longer distracted.",
     will_be_dropped,
@@ -240,13 +228,13 @@ test "you hear when you've changed the forecast for a scene with no cast" {
 }
 
 test "looking at a part shows who's in line for it, best first" {
-  expect paragraphs(["look hero"])[0]
+  expect paragraphs_after(["look hero"])[0]
     == "In line for the Hero: the ostrich (cast as the Hero), the squire, the goose, the cook, "
       + "the goat (cast as the Noble Steed) and the hedgehog."
 }
 
 test "casting someone takes a turn" {
-  expect paragraphs(["cast squire as lady"]) == [
+  expect paragraphs_after(["cast squire as lady"]) == [
     "You have a word with the narrator. (The squire is your choice for the Lady of the Lake.)",
     "[11:40, at the racecourse. Scene I is here at 12:00.]",
   ]
@@ -268,7 +256,7 @@ test "you can marry the hedgehog to the turnip" {
 
 test "you hear of the recasts that your choices cause, and you come before them" {
   var lines: List<Str> = ["cast ostrich as steed"]
-  expect paragraphs(lines)[1]
+  expect paragraphs_after(lines)[1]
     == "The narrator's pencil scratches: the Hero passes from the ostrich to the squire and "
       + "the Noble Steed passes from the goat to the ostrich."
 
@@ -297,7 +285,7 @@ test "a choice is only taken for another part while the scene needs them there" 
   expect play(lines).1.contains(
     "with the hedgehog as the Hero, the squire as the Lady of the Lake and the sword as the Blade"
   )
-  expect paragraphs(lines + ["nap"]).has(
+  expect paragraphs_after(lines + ["nap"]).has(
     "The narrator's pencil scratches: the Hero passes from the hedgehog to the cook and "
       + "the Blade of Destiny passes from the sword to the hedgehog."
   )
@@ -320,8 +308,8 @@ test "your choice stands by for a scene that's short, and plays when it's back o
     "nap",
     "nap",
   ]
-  expect paragraphs(lines).has("Enter the dragon and a stagehand with the scarecrow.")
-  expect paragraphs(lines).has(
+  expect paragraphs_after(lines).has("Enter the dragon and a stagehand with the scarecrow.")
+  expect paragraphs_after(lines).has(
     "Scene IV is back on, with the dragon as the Dread Beast, the scarecrow as the Fair Captive "
       + "and the crown as the Diadem of Ages."
   )
@@ -365,7 +353,7 @@ test "befriending your choice leaves them their part" {
 test "a friend who resigns stays your friend, and plays no more" {
   lines = sword_is_your_friend + ["cast goose as hero", "nap", "drop sword", "nap"]
   expect play(lines).1.contains("The sword resigns")
-  expect paragraphs(lines + ["look blade"])[0]
+  expect paragraphs_after(lines + ["look blade"])[0]
     == "In line for the Blade of Destiny: the sword (your friend, resigned), the baguette, "
       + "the mop, the goose and the hedgehog. Your choice is the sword."
 
@@ -376,10 +364,6 @@ test "a friend who resigns stays your friend, and plays no more" {
   // You've held them, so they stay where you leave them.
   expect play(lines + ["dismiss sword", "quit"]).0.epic.world.place_of(:sword) == :pond
 }
-
-const resigned_sword_in_your_arms: List<Str> = [
-  "go pond", "cast naiad as lady", "befriend naiad", "nap", "nap", "carry sword",
-]
 
 test "someone whom you hold is still shown to have resigned" {
   lines = resigned_sword_in_your_arms
@@ -430,12 +414,6 @@ test "the help explains throwing" {
   expect answer.contains("they travel no further in those ten minutes")
 }
 
-// Expects the line to get this reply after those before it, and to change nothing.
-fn expect_refused(setup: List<Str>, line: Str, reply: Str) {
-  expect paragraphs(setup + [line])[0] == reply
-  expect play(setup + [line]).0.epic == play(setup).0.epic
-}
-
 test "a choice is refused for the first reason that applies, and takes no time" {
   expect_refused([], "cast sword as hero", "The sword is at the pond, and you are not.")
   expect_refused(
@@ -474,15 +452,15 @@ test "a choice is refused for the first reason that applies, and takes no time" 
 
 test "a throw takes a turn, and leaves you where you are with your arms empty" {
   lines: List<Str> = ["go inn", "carry baguette", "Throw the baguette north!"]
-  expect paragraphs(lines)[..2] == [
+  expect paragraphs_after(lines)[..2] == [
     "You throw the baguette north. There is a distant complaint from the market.",
     "=== 12:00 Scene I, The Great Race ===",
   ]
-  expect paragraphs(lines + ["look baguette"]) == [
+  expect paragraphs_after(lines + ["look baguette"]) == [
     "The baguette is at the market. Able to play: the Blade of Destiny.",
     "[12:00, at the inn. Scene II is in the wood at 1:00.]",
   ]
-  expect paragraphs(lines + ["inventory"])[0] == "You have 1 pie. Your arms are empty."
+  expect paragraphs_after(lines + ["inventory"])[0] == "You have 1 pie. Your arms are empty."
   expect play(lines + ["quit"]).1.contains("the wheelbarrow You carried the baguette Fell off you")
 }
 
@@ -517,7 +495,7 @@ test "a friend whom you throw onto the stage at the last moment plays their part
     "wait",
     "throw turnip n",
   ]
-  expect paragraphs(lines)[..3] == [
+  expect paragraphs_after(lines)[..3] == [
     "You throw the turnip north. There is a distant complaint from the castle.",
     "The narrator's pencil scratches: the Diadem of Ages passes from the crown to the turnip.",
     "=== 3:00 Scene IV, The Abduction ===",
@@ -530,7 +508,7 @@ test "a friend whom you throw onto the stage at the last moment plays their part
 
 test "a distraction runs its course where they land" {
   lines: List<Str> = ["go wood", "distract hedgehog", "carry hedgehog", "throw hedgehog e"]
-  expect paragraphs(lines) == [
+  expect paragraphs_after(lines) == [
     "You throw the hedgehog east. There is a distant complaint from the bridge.",
     "Enter the ostrich.",
     "[12:20, in the wood. Scene II is here at 1:00.]",
@@ -539,13 +517,13 @@ test "a distraction runs its course where they land" {
     .starts_with("The hedgehog (distracted until 1:20) is on the bridge.")
 
   later = lines + ["nap", "wait", "wait"]
-  expect paragraphs(later)[1] == "The hedgehog is no longer distracted."
+  expect paragraphs_after(later)[1] == "The hedgehog is no longer distracted."
   expect play(later + ["look hedgehog"]).1.starts_with("The hedgehog is on the bridge.")
 }
 
 test "the news of a throw has its recast, and everyone else's exit" {
   lines: List<Str> = ["go pond", "carry sword", "go wood", "nap", "throw sword south"]
-  expect paragraphs(lines) == [
+  expect paragraphs_after(lines) == [
     "You throw the sword south. There is a distant complaint from the pond.",
     "The narrator's pencil scratches: the Blade of Destiny passes from the baguette to the sword.",
     "Exit the ostrich, for the pond. Exit the wizard, for lunch.",
@@ -559,7 +537,7 @@ test "someone whom you throw is seen to come back in the next turn" {
   expect play(lines + ["look sword"]).1
     .starts_with("The sword (cast as the Blade of Destiny) is at the racecourse.")
   expect not play(lines).1.contains("stagehand with the sword")
-  expect paragraphs(lines + ["wait"])[1] == "Enter a stagehand with the sword."
+  expect paragraphs_after(lines + ["wait"])[1] == "Enter a stagehand with the sword."
 }
 
 test "someone who has resigned stays where they land" {
@@ -569,13 +547,8 @@ test "someone who has resigned stays where they land" {
   expect play(lines + ["quit"]).0.epic.world.place_of(:sword) == :wood
 }
 
-const no_blade_is_free: List<Str> = [
-  "go inn", "carry baguette", "go pond", "carry sword", "befriend goose", "go wood",
-  "carry hedgehog", "go tower", "carry mop",
-]
-
 test "whoever you throw goes no further in that turn, even if it costs the scene" {
-  thrown = no_blade_is_free + ["wait", "wait", "wait", "wait", "throw mop south"]
+  thrown = no_blade_is_free + repeated("wait", 4) + ["throw mop south"]
   expect play(thrown).1.contains("Scene III, The Gift: DROPPED")
   expect play(thrown + ["look mop"]).1.starts_with("The mop is in the wood.")
 
@@ -629,7 +602,7 @@ test "stand-bys save the last scene of a day of heckling" {
   ]
   expect play(lines).1.contains("A distraction will wear off in time to save Scene IX.")
 
-  ending = paragraphs(lines + ["nap"])
+  ending = paragraphs_after(lines + ["nap"])
   expect ending[1..4] == [
     "Exit the goat, for the castle.",
     "The scarecrow is no longer distracted.",
@@ -691,7 +664,7 @@ test "a day that ends on the way to lunch has the ballad, and no lunch in it" {
     "Scene II, The Prophecy, is in the wood. You'd have to be there too.",
   )
 
-  ending = paragraphs(lines + List.filled(7, "nap"[..]) + ["wait", "wait", "wait", "wait", "lunch"])
+  ending = paragraphs_after(lines + repeated("nap", 7) + repeated("wait", 4) + ["lunch"])
   expect ending[..2]
     == ["You set off for the inn with the ostrich.", "=== 8:00 Scene IX, The Coronation ==="]
   expect ending.any(paragraph => paragraph.ends_with("And never stopped for lunch."))
@@ -709,7 +682,7 @@ test "finding someone says where they are, and takes no time" {
     each("find crown", "Find the crown."),
     "The crown is at the castle. Able to play: the Diadem of Ages.",
   )
-  expect_refused([], "find hero", paragraphs(["look hero"])[0])
+  expect_refused([], "find hero", paragraphs_after(["look hero"])[0])
 }
 
 test "a verb for walking or a direction still walks you there, even as a question" {
@@ -899,10 +872,8 @@ test "a meal names only those at the inn as you sit down, and the cook when it's
     _ = game.respond(errands[rng.below(errands.size)])
     if game.is_over() or rng.below(3) == 0 { continue }
     world = (on_sitting_down(game.epic) else break).world
-    told = game.respond("lunch").lines
-      .join("\n")
-      .split_text("\n\n")
-      .map(paragraph => paragraph.words().list().join(" ").lower_ascii())
+    told = wording.paragraphs(game.respond("lunch"))
+      .map(paragraph => paragraph.lower_ascii())
       .filter(paragraph => paragraph.contains("three pies"))
     expect told.size == 1
 

@@ -1,6 +1,12 @@
-// Helpers for tests that check who is said to have done what.
+// Helpers for tests that read what's printed, and check who is said to have done what.
+import ./page { Page }
 import ./plot { Scene }
 import ./troupe { Performer }
+
+// Returns the page's paragraphs, each on one line.
+pub fn paragraphs(page: Page) -> List<Text> {
+  page.lines.join("\n").split_text("\n\n").map(text => text.words().list().join(" "))
+}
 
 // Returns every way to give the scene's parts to different performers who are able to play them.
 pub fn all_casts(scene: Scene) -> List<List<Performer>> {
