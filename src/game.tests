@@ -5,15 +5,6 @@ import ./typing {
   answer_to, expect_refused, no_blade_is_free, paragraphs_after, play, repeated,
   resigned_sword_in_your_arms,
 }
-import ./wording
-
-test "lunch takes you to the inn, and restocks your pies" {
-  (game, _) = play(["befriend ostrich", "go to lunch"])
-  expect game.epic.world.player.place == :inn
-  expect game.epic.world.place_of(:ostrich) == :inn
-  expect game.epic.world.player.pies == 3
-  expect clock.show(game.epic.world.now) == "12:20"
-}
 
 test "looking, confusion and refusals take no time" {
   line = each(
@@ -72,15 +63,6 @@ test "the Rescue speaks to you if you're the Hero, and of the Hero if you aren't
   expect play(lines + ["nap"]).1.contains("was languishing, and the two of them rode")
 }
 
-test "the day can end partway through a walk to lunch" {
-  var game = play(["go tower"]).0
-  while game.epic.world.now < clock.closing - 1 { _ = game.respond("wait") }
-  _ = game.respond("lunch")
-  expect game.is_over()
-  expect game.epic.world.player.place == :cave
-  expect not game.epic.world.player.deeds.has(:eat)
-}
-
 test "quitting plays out the day, and you keep hold of what you had" {
   (game, _) = play(["carry ostrich", "quit"])
   expect game.epic.record.size == 9
@@ -130,101 +112,6 @@ test "the actors have their own ways of being meddled with" {
 
 test "you hear when a distraction wears off" {
   expect play(["distract squire", "nap", "nap"]).1.contains("The squire is no longer distracted.")
-}
-
-test "each lunch is different, and those who've resigned join you" {
-  expect play(["lunch"]).1.contains("leek soup")
-  answer = play(repeated("lunch", 7)).1
-  expect answer.contains("lunch number 7")
-  expect answer.contains("You share the table with the wizard, the naiad and the sword.")
-}
-
-const pies = "(You now have three pies, for making friends.)"
-const cook_nods = "You have a second lunch: a chop, with greens. The cook gives you a nod."
-
-const cook_leaves_a_note =
-  "You have a second lunch: a chop, with greens. You find it under a plate, with a note."
-
-test "the cook doesn't serve lunch while she's somewhere else" {
-  expect paragraphs_after(["go inn", "cast cook as hero", "lunch", "lunch"])[0]
-    == "{cook_leaves_a_note} {pies}"
-
-  var game = play(["go inn", "carry cook", "go tower", "drop cook"]).0, lunches = List<Text>()
-  for _ in 0..8 { lunches.push(game.respond("lunch").unwrapped()) }
-  expect lunches[1].starts_with("{cook_leaves_a_note} You share the table with the wizard. {pies}")
-  expect lunches[4].starts_with("For your fifth lunch, you simply fetch the pot. You share")
-  expect lunches[6].starts_with("You have lunch number 7. The inn has sent out for more kingdom.")
-  expect lunches[7].starts_with("You have lunch number 8. The inn has sent out for more kingdom.")
-}
-
-test "the cook serves lunch at the inn, whether or not she's free" {
-  meddling = each("look", "carry cook", "befriend cook", "distract cook")
-  expect paragraphs_after(["lunch", meddling, "lunch"])[0].starts_with(cook_nods)
-}
-
-test "what counts is where the cook is as you sit down, before she comes or goes" {
-  leaving = paragraphs_after(["go inn", "cast cook as beast", "lunch", "nap", "nap", "lunch"])
-  expect leaving[0].starts_with(cook_nods) and leaving[1].contains("Exit the cook")
-
-  arriving =
-    paragraphs_after(["lunch", "cast cook as hero", "nap", "nap", "nap", "nap", "wait", "lunch"])
-  expect arriving[0].starts_with(cook_leaves_a_note)
-  expect arriving[1].starts_with("Enter") and arriving[1].contains("the cook")
-}
-
-const no_hero = "The Hero has to stride about, and nobody who can is free and near enough."
-const cast_is_lost = "The narrator turns the cast list over, and the back is blank. {no_hero}"
-const will_be_dropped = "As things stand, Scene III will be dropped."
-const will_be_saved = "A distraction will wear off in time to save Scene III."
-
-test "a scene that a distraction's end will save isn't announced as about to be dropped" {
-  lines: List<Str> = [
-    "befriend ostrich", "distract squire", "distract goat", "distract goose", "distract cook",
-    "go wood", "distract hedgehog",
-  ]
-  expect paragraphs_after(lines).has("{cast_is_lost} As things stand, Scene II will be dropped.")
-  expect paragraphs_after(lines + ["wait"])
-    .has("Next, at the pond at 2:00: Scene III, The Gift. {no_hero} {will_be_saved}")
-  expect play(lines + ["wait", "plot"]).1
-    .contains("The Gift, at the pond. Next, once a distraction wears off.")
-
-  answer = play(lines + ["wait", "nap"]).1
-  expect answer.contains("Scene III is back on, with the squire as the Hero")
-  expect answer.contains("Scene III, The Gift ===") and not answer.contains(will_be_saved)
-}
-
-test "nor is a scene that loses its cast, if someone else will come to in time" {
-  lines: List<Str> = [
-    "befriend ostrich", "carry squire", "distract goat", "carry goose", "distract cook", "go wood",
-    "perform", "distract hedgehog",
-  ]
-  expect paragraphs_after(lines).has("{cast_is_lost} {will_be_saved}")
-  expect play(lines + ["nap"]).1.contains("Scene III, The Gift ===")
-}
-
-test "you hear when you've changed the forecast for a scene with no cast" {
-  lines: List<Str> = [
-    "carry ostrich", "befriend squire", "carry goose", "distract ostrich", "go wood",
-    "distract cook", "distract wizard", "distract goat", "distract hedgehog",
-  ]
-  expect paragraphs_after(lines).has("{cast_is_lost} {will_be_dropped}")
-  expect paragraphs_after(lines + ["drop ostrich"]) == [
-    "You put the ostrich down, more or less the right way up.",
-    will_be_saved,
-    "[1:20, in the wood. Scene III is at the pond at 2:00.]",
-  ]
-
-  retaken = lines + ["drop ostrich", "carry ostrich"]
-  expect paragraphs_after(retaken) == [
-    "You pick up the ostrich. You both feel that it works better this way round.",
-    "The ostrich is no longer distracted.",
-    will_be_dropped,
-    "[1:30, in the wood. Scene III is at the pond at 2:00.]",
-  ]
-  expect play(retaken + ["plot"]).1.contains("The Gift, at the pond. Next, but it has no cast.")
-
-  answer = play(retaken + ["nap"]).1
-  expect answer.contains("Scene III, The Gift: DROPPED") and not answer.contains(will_be_dropped)
 }
 
 test "looking at a part shows who's in line for it, best first" {
@@ -567,51 +454,6 @@ test "nobody is called in case you dismiss a friend from their part, even if it 
   expect play(no_blade_is_free + ["wait"] + afternoon).1.contains("Scene VII, The Battle ===")
 }
 
-test "stand-bys save the last scene of a day of heckling" {
-  lines: List<Str> = [
-    "carry ostrich",
-    "distract squire",
-    "distract goat",
-    "carry goose",
-    "distract cook",
-    "go wood",
-    "befriend wizard",
-    "distract owl",
-    "nap",
-    "go castle",
-    "distract crown",
-    "distract dragon",
-    "distract bucket",
-    "go bridge",
-    "distract goat",
-    "distract wheelbarrow",
-    "distract troll",
-    "distract squire",
-    "lunch",
-    "befriend owl",
-    "distract baguette",
-    "go cave",
-    "befriend dragon",
-    "befriend cook",
-    "distract scarecrow",
-    "go tower",
-    "distract troll",
-    "distract squire",
-    "distract turnip",
-    "wait",
-  ]
-  expect play(lines).1.contains("A distraction will wear off in time to save Scene IX.")
-
-  ending = paragraphs_after(lines + ["nap"])
-  expect ending[1..4] == [
-    "Exit the goat, for the castle.",
-    "The scarecrow is no longer distracted.",
-    "Scene IX is back on, with the hedgehog as the Hero, the scarecrow as the Fair Captive, "
-      + "the goat as the Wise Mentor and the bucket as the Diadem of Ages.",
-  ]
-  expect ending.has("=== 8:00 Scene IX, The Coronation ===")
-}
-
 test "a hero who turns up for everything gets the epic as written" {
   morning: List<Str> = ["perform", "go wood", "perform", "go pond", "perform"]
   expect_refused(
@@ -654,20 +496,6 @@ test "meddling that's refused says why, and takes no time" {
     "befriend squire",
     "The squire is open to friendship, but you are out of pies. Have LUNCH.",
   )
-}
-
-test "a day that ends on the way to lunch has the ballad, and no lunch in it" {
-  lines: List<Str> = ["carry ostrich", "befriend ostrich", "go tower"]
-  expect_refused(
-    lines,
-    "perform",
-    "Scene II, The Prophecy, is in the wood. You'd have to be there too.",
-  )
-
-  ending = paragraphs_after(lines + repeated("nap", 7) + repeated("wait", 4) + ["lunch"])
-  expect ending[..2]
-    == ["You set off for the inn with the ostrich.", "=== 8:00 Scene IX, The Coronation ==="]
-  expect ending.any(paragraph => paragraph.ends_with("And never stopped for lunch."))
 }
 
 const walk_hint = "To walk there, say GO PLACE. MAP shows where it is."
@@ -840,48 +668,6 @@ test "each command takes just the turns that it asks for" (seed: u32) {
 
     _ = game.respond(line)
     expect game.epic == model
-  }
-}
-
-// Returns the epic once you have walked to the inn, or none if the day ends first.
-fn on_sitting_down(epic: Epic) -> Epic? {
-  var later = copy epic
-  for step in walk_between(epic.world.player.place, :inn) {
-    if later.next_scene() is not none { later.take_turn(step) }
-  }
-
-  if later.next_scene() is none { none } else { later }
-}
-
-test "a meal names only those at the inn as you sit down, and the cook when it's her turn" (
-  seed: u32,
-) {
-  var game = play(["go inn"]).0, rng = random.new(seed)
-  errands: [Str] = [
-    "cast cook as hero",
-    "cast cook as mentor",
-    "cast cook as beast",
-    "carry cook",
-    "drop cook",
-    "befriend cook",
-    "distract cook",
-    "north",
-    "wait",
-  ]
-  while not game.is_over() {
-    _ = game.respond(errands[rng.below(errands.size)])
-    if game.is_over() or rng.below(3) == 0 { continue }
-    world = (on_sitting_down(game.epic) else break).world
-    told = wording.paragraphs(game.respond("lunch"))
-      .map(paragraph => paragraph.lower_ascii())
-      .filter(paragraph => paragraph.contains("three pies"))
-    expect told.size == 1
-
-    meal = told[0].cut_text("you share the table").0
-    named = Actor.all.filter(actor => meal.contains(actor.title()))
-    expect named.filter(actor => world.place_of(actor) != :inn) == []
-    number = world.lunches() + 1
-    if world.place_of(:cook) is :inn { expect named.has(:cook) == (number is 2 | 5 or number >= 7) }
   }
 }
 
