@@ -39,36 +39,48 @@ pub fn Epic.call_sheet(self) -> List<Role> {
   @casting_of(scene).roles(scene)
 }
 
-// Takes your action, and then lets the narrator make the best of it.
+// Takes your action, and then lets the narrator make the best of it. README.md has these promises
+// in the same order, under the same four headings.
 pub fn Epic.take_turn(edit self, action: Action) {
   proved require @world.now < clock.closing
+
+  // 1. Your action
+  // It's refused only if it isn't allowed, and then nothing changes.
   claim fails == ((old @world).refusal(action) is not none)
   claim if fails { self == old self }
+
+  // Otherwise it takes one turn, and nothing else changes you, your holds or your choices.
   claim if succeeds {
-    @world.now == old @world.now + 1 and stage.is_done(action, @world)
+    @world.now == old @world.now + 1 and stage.is_all_you_did(action, old @world, @world)
   }
 
-  claim if succeeds { stage.is_all_you_did(action, old @world, @world) }
+  // 2. Where everyone is
+  // Nobody travels more than one road.
   claim distance(old @world.player.place, @world.player.place) <= 1
-  claim stage.nobody_outruns_you(old @world, @world)
-  claim is_only_your_doing(action, old @world, @world)
+    and stage.nobody_outruns_you(old @world, @world)
+
+  // Those whom you hold are with you, or where you left them.
+  claim every actor: Actor { is_where_you_left_them(action, actor, old @world, @world) }
+
+  // A throw lands where you aimed it, and holds nobody up in a later turn.
   claim if succeeds and action is :throw(actor, direction) {
-    is_clean_throw(actor, direction, old @world, @world)
+    is_one_road_away(old @world.player.place, direction, @world.place_of(actor))
   }
 
-  // A throw only holds someone up in the turn that it's made.
   claim if succeeds { @world.just_thrown is none }
 
+  // 3. The next scene
+  // The narrator moves only its cast or its stand-bys, and those who go to lunch.
   claim if succeeds and (old self).next_scene() is some(scene) {
     is_directed_fairly((old @world).just_after(action), @world, scene)
   }
 
-  // If the scene could be cast in time once you had acted, then the narrator doesn't lose it.
+  // If it could be cast in time once you had acted, then the narrator doesn't lose it.
   claim if succeeds and (old self).next_scene() is some(scene) {
     if is_castable((old @world).just_after(action), scene) { is_safe(self, scene) }
   }
 
-  // The forecast comes true: waiting never changes it, and at the curtain it's what happens.
+  // Its forecast comes true: waiting never changes it, and at the curtain it's what happens.
   claim if action is :wait and (old self).next_scene() is some(scene) {
     callsheet.can_cast_in_time(old @world, scene)
       == if @world.now < clock.curtain(scene) {
@@ -78,13 +90,15 @@ pub fn Epic.take_turn(edit self, action: Action) {
       }
   }
 
-  // A scene is cast before anyone resigns over it.
+  // 4. The curtain
+  // The best fair cast plays, as things stood before anyone resigned over it.
   claim every scene: Scene {
     if succeeds and @world.now == clock.curtain(scene) {
       is_settled_fairly(@world.with_careers_of(old @world), scene, @record[Int(scene)])
     }
   }
 
+  // Just those who are offended resign, and they never come back.
   claim if succeeds {
     every actor: Actor {
       @world.career_of(actor) == career_after(old @world, self, actor)
@@ -110,27 +124,6 @@ pub fn Epic.take_turn(edit self, action: Action) {
   if @record.size > settled { @accept_resignations(Scene.all[settled]) }
 }
 
-// You only move or take a role by your own action, and only your own action loosens a hold.
-spec fn is_only_your_doing(action: Action, before: World, after: World) -> Bool {
-  (after.player.place == before.player.place or action == :walk(after.player.place))
-    and (after.player.volunteered_for == before.player.volunteered_for or action is :volunteer(_))
-    and every actor: Actor {
-      is_still_held(action, actor, before, after)
-        and is_where_you_left_them(action, actor, before, after)
-    }
-}
-
-spec fn is_still_held(action: Action, actor: Actor, before: World, after: World) -> Bool {
-  was = before.hold_on(actor)
-  now = after.hold_on(actor)
-  (not was.is_carried
-      or now.is_carried
-      or action == :put_down(actor)
-      or stage.throws(action, actor))
-    and (not was.is_friend or now.is_friend or action == :dismiss(actor))
-    and (now.distracted_until == was.distracted_until or action == :distract(actor))
-}
-
 // Whoever you carry is where you are, and so is a friend with legs. Anyone else whom you hold stays
 // where they are, unless you throw them.
 spec fn is_where_you_left_them(action: Action, actor: Actor, before: World, after: World) -> Bool {
@@ -144,23 +137,9 @@ spec fn is_where_you_left_them(action: Action, actor: Actor, before: World, afte
   }
 }
 
-// The turn ends with the one that you threw a single road away, in the direction that you gave.
-// Nobody else has left your arms, you haven't moved, and every friendship, distraction and choice
-// is as it was.
-spec fn is_clean_throw(thrown: Actor, direction: Direction, before: World, after: World) -> Bool {
-  from = before.player.place
-  landing = after.place_of(thrown)
-  landing.row == from.row + direction.rows
-    and landing.column == from.column + direction.columns
-    and after.player.place == from
-    and after.player.choices == before.player.choices
-    and every actor: Actor {
-      was = before.hold_on(actor)
-      now = after.hold_on(actor)
-      now.is_carried == (was.is_carried and actor != thrown)
-        and now.is_friend == was.is_friend
-        and now.distracted_until == was.distracted_until
-    }
+// This goes by the grid, and not by `neighbor`, which the code uses.
+spec fn is_one_road_away(from: Place, direction: Direction, landing: Place) -> Bool {
+  landing.row == from.row + direction.rows and landing.column == from.column + direction.columns
 }
 
 // Those who are called go one road toward the stage, those who are free to go to lunch go toward
@@ -192,6 +171,28 @@ spec fn is_castable(world: World, scene: Scene) -> Bool {
 spec fn is_safe(epic: Epic, scene: Scene) -> Bool {
   outcome = epic.record.get(Int(scene)) else return is_castable(epic.world, scene)
   outcome is :cast(_)
+}
+
+// A scene is played by the best fair cast, all of whom are on its stage. It's dropped only if no
+// cast would be fair, and for the true reason.
+spec fn is_settled_fairly(world: World, scene: Scene, outcome: Casting) -> Bool {
+  match outcome {
+    :cast(cast) => callsheet.is_fair(world, scene, cast)
+      and callsheet.respects_you(world, scene, cast)
+      and every performer in cast { place_of(world, performer) == scene.stage }
+      and every other: List<Performer> {
+        if callsheet.is_fair(world, scene, other) { callsheet.is_best(world, scene, cast, other) }
+      }
+    :short(shortage) => callsheet.is_true_excuse(world, scene, shortage)
+      and every other: List<Performer> { not callsheet.is_fair(world, scene, other) }
+  }
+}
+
+spec fn place_of(world: World, performer: Performer) -> Place {
+  match performer {
+    :you => world.player.place
+    :actor(actor) => world.place_of(actor)
+  }
 }
 
 // Nobody resigns except over the scene that has just been played, and nobody comes back.
@@ -324,26 +325,4 @@ fn settle(world: World, scene: Scene) -> Casting {
   }
 
   outcome
-}
-
-// A scene is played by the best fair cast, all of whom are on its stage. It's dropped only if no
-// cast would be fair, and for the true reason.
-spec fn is_settled_fairly(world: World, scene: Scene, outcome: Casting) -> Bool {
-  match outcome {
-    :cast(cast) => callsheet.is_fair(world, scene, cast)
-      and callsheet.respects_you(world, scene, cast)
-      and every performer in cast { place_of(world, performer) == scene.stage }
-      and every other: List<Performer> {
-        if callsheet.is_fair(world, scene, other) { callsheet.is_best(world, scene, cast, other) }
-      }
-    :short(shortage) => callsheet.is_true_excuse(world, scene, shortage)
-      and every other: List<Performer> { not callsheet.is_fair(world, scene, other) }
-  }
-}
-
-spec fn place_of(world: World, performer: Performer) -> Place {
-  match performer {
-    :you => world.player.place
-    :actor(actor) => world.place_of(actor)
-  }
 }
