@@ -1,4 +1,4 @@
-// Decides who would play a scene, as things stand.
+// Decides who would play a scene, as things stand, and who should be making for its stage.
 import ./casting
 import ./clock
 import ./map { distance }
@@ -21,7 +21,136 @@ pub fn Casting.roles(self, scene: Scene) -> List<Role> {
   List.filled_by(cast.size, at => Role { part: scene.parts[at], performer: cast[at] })
 }
 
-// The spec's rule, written apart from the code that applies it.
+// Returns the best cast that the scene could have as things stand, or else why it has none.
+pub fn cast_scene(world: World, scene: Scene) -> Casting {
+  claim if result is :cast(cast) { is_fair(world, scene, cast) }
+  claim every other: List<Performer> {
+    if is_fair(world, scene, other) { result is :cast(cast) and is_best(world, scene, cast, other) }
+  }
+
+  claim if result is :short(shortage) { is_true_excuse(world, scene, shortage) }
+
+  shortlists = scene.parts.map(part => shortlist(world, scene, part))
+  favorites = scene.parts.map(part => favorite(world, scene, part))
+  if casting.favored_cast(shortlists, favorites) is some(cast) { return :cast(cast) }
+  role = shortlists.find_where(performers => performers.is_empty()) else return :short(:too_few)
+  :short(:nobody_for(scene.parts[role]))
+}
+
+// Returns who should be making for the stage. If the scene is short, as many of its parts are
+// covered as can be, in case someone comes free.
+pub fn called(world: World, scene: Scene) -> List<Performer> {
+  claim is_right_call(world, scene, result)
+
+  // Nobody is left at home whom the scene can't do without.
+  claim every hope: List<Performer> {
+    if can_be_had(world, scene, hope) {
+      any cast: List<Performer> { is_on_its_way(world, scene, cast, result) }
+    }
+  }
+
+  if cast_scene(world, scene) is :cast(cast) {
+    prove is_on_its_way(world, scene, cast, cast)
+    proof best_cast_respects_you(world, scene, cast)
+    return cast
+  }
+
+  shortlists = scene.parts.map(part => shortlist(world, scene, part))
+  favorites = scene.parts.map(part => favorite(world, scene, part))
+  seats = casting.fullest_cast(shortlists, favorites)
+  standbys = seats.filter_map(seat => seat)
+  prove every performer: Performer { standbys.has(performer) == seats.has(performer) }
+  prove every role in 0..favorites.size {
+    if favorites[role] is some(wanted) and shortlists[role].has(wanted) { seats.has(wanted) }
+  } by {
+    if favorites[role] is some(wanted) and shortlists[role].has(wanted) {
+      casting.favorite_stands_by(shortlists, favorites, seats, role, wanted)
+    }
+  }
+
+  prove every hope: List<Performer> {
+    if can_be_had(world, scene, hope) {
+      casting.is_cast_with_latecomers(shortlists, hope)
+        and is_on_its_way(world, scene, casting.with_standbys(shortlists, seats, hope), standbys)
+    }
+  }
+
+  standbys
+}
+
+// Whether the scene could be cast by its curtain if you stood by, as distractions wear off.
+pub fn can_cast_in_time(world: World, scene: Scene) -> Bool {
+  claim result == any cast: List<Performer> { can_be_had(world, scene, cast) }
+
+  casting.best_cast(scene.parts.map(part => hopefuls(world, scene, part))) is not none
+}
+
+// Returns everyone who could play the part by the time that the curtain rises, best first.
+fn shortlist(world: World, scene: Scene, part: Part) -> List<Performer> {
+  claim every performer: Performer {
+    result.has(performer) == may_play(world, scene, part, performer)
+  }
+
+  claim every later in 0..result.size {
+    every earlier in 0..later { rank(part, result[earlier]) < rank(part, result[later]) }
+  }
+
+  var performers = List<Performer>()
+  if has_offered(world, scene, part) { performers.push(:you) }
+
+  for actor in plot.talent_for(part) {
+    sets_out = if world.just_thrown == actor { world.now + 1 } else { world.now }
+    is_near = distance(world.place_of(actor), scene.stage) <= clock.curtain(scene) - sets_out
+    if is_available(world, scene, part, actor) and not world.is_distracted(actor) and is_near {
+      performers.push(:actor(actor))
+    }
+  }
+
+  performers
+}
+
+// Returns the part's shortlist, and then those whose distractions will wear off in time to play it.
+fn hopefuls(world: World, scene: Scene, part: Part) -> List<Performer> {
+  claim every performer: Performer {
+    result.has(performer) == may_yet_play(world, scene, part, performer)
+  }
+
+  var performers = shortlist(world, scene, part)
+  for actor in plot.talent_for(part) {
+    turns_left = clock.curtain(scene) - world.hold_on(actor).distracted_until
+    is_near = distance(world.place_of(actor), scene.stage) <= turns_left
+    if is_available(world, scene, part, actor) and world.is_distracted(actor) and is_near {
+      performers.push(:actor(actor))
+    }
+  }
+
+  performers
+}
+
+// Returns who has first call on the part, if anyone has. You come before your own choice.
+fn favorite(world: World, scene: Scene, part: Part) -> Performer? {
+  claim every performer: Performer {
+    (result == performer) == is_wanted(world, scene, part, performer)
+  }
+
+  if has_offered(world, scene, part) { :you } else { :actor(try world.choice_for(part)) }
+}
+
+fn has_offered(world: World, scene: Scene, part: Part) -> Bool {
+  part is :hero and world.player.volunteered_for == scene and world.player.place == scene.stage
+}
+
+// Whether the actor could take the part, given time to travel and to get over any distraction.
+fn is_available(world: World, scene: Scene, part: Part, actor: Actor) -> Bool {
+  hold = world.hold_on(actor)
+  if hold.is_carried or world.career_of(actor) is not :working { return false }
+  not hold.is_friend or (world.choice_for(part) == actor and world.place_of(actor) == scene.stage)
+}
+
+// The rest of this file never runs. It states the rules that the claims above use, and is written
+// apart from the code on purpose, so that one slip can't change both.
+
+// Whether the performer is able, free and near enough to play the part.
 pub spec fn may_play(world: World, scene: Scene, part: Part, performer: Performer) -> Bool {
   plot.is_able(performer, part) and match performer {
     :you => world.player.volunteered_for == scene and world.player.place == scene.stage
@@ -163,6 +292,44 @@ spec fn has_everyone_wanted(world: World, scene: Scene, performers: [Performer])
   }
 }
 
+// Only those who could play in the scene are called, and that includes each of your choices who
+// could play their part. If it can be cast, they're its best cast.
+pub spec fn is_right_call(world: World, scene: Scene, call: [Performer]) -> Bool {
+  call.size <= scene.parts.size
+    and has_everyone_wanted(world, scene, call)
+    and every performer in call {
+      any part in scene.parts { may_play(world, scene, part, performer) }
+    }
+    and every other: List<Performer> {
+      if is_fair(world, scene, other) {
+        is_fair(world, scene, call) and is_best(world, scene, call, other)
+      }
+    }
+}
+
+// Whether this cast can be had, and all of them who are free to set out now have been called.
+pub spec fn is_on_its_way(
+  world: World,
+  scene: Scene,
+  cast: [Performer],
+  call: [Performer],
+) -> Bool {
+  can_be_had(world, scene, cast) and every role in 0..cast.size {
+    call.has(cast[role]) or not may_play(world, scene, scene.parts[role], cast[role])
+  }
+}
+
+// A part is blamed if nobody may play it, and the numbers only if every part has somebody.
+pub spec fn is_true_excuse(world: World, scene: Scene, shortage: Shortage) -> Bool {
+  match shortage {
+    :nobody_for(part) => scene.parts.has(part)
+      and every anyone: Performer { not may_play(world, scene, part, anyone) }
+    :too_few => every part in scene.parts {
+      any anyone: Performer { may_play(world, scene, part, anyone) }
+    }
+  }
+}
+
 // If someone you want were left out, putting them in would make a better cast.
 proof fn is_never_left_out(
   world: World,
@@ -208,167 +375,4 @@ pub proof fn best_cast_respects_you(world: World, scene: Scene, cast: [Performer
       is_never_left_out(world, scene, cast, role, wanted)
     }
   }
-}
-
-// Only those who could play in the scene are called, and that includes each of your choices who
-// could play their part. If it can be cast, they're its best cast.
-pub spec fn is_right_call(world: World, scene: Scene, call: [Performer]) -> Bool {
-  call.size <= scene.parts.size
-    and has_everyone_wanted(world, scene, call)
-    and every performer in call {
-      any part in scene.parts { may_play(world, scene, part, performer) }
-    }
-    and every other: List<Performer> {
-      if is_fair(world, scene, other) {
-        is_fair(world, scene, call) and is_best(world, scene, call, other)
-      }
-    }
-}
-
-// Whether this cast can be had, and all of them who are free to set out now have been called.
-pub spec fn is_on_its_way(
-  world: World,
-  scene: Scene,
-  cast: [Performer],
-  call: [Performer],
-) -> Bool {
-  can_be_had(world, scene, cast) and every role in 0..cast.size {
-    call.has(cast[role]) or not may_play(world, scene, scene.parts[role], cast[role])
-  }
-}
-
-// A part is blamed if nobody may play it, and the numbers only if every part has somebody.
-pub spec fn is_true_excuse(world: World, scene: Scene, shortage: Shortage) -> Bool {
-  match shortage {
-    :nobody_for(part) => scene.parts.has(part)
-      and every anyone: Performer { not may_play(world, scene, part, anyone) }
-    :too_few => every part in scene.parts {
-      any anyone: Performer { may_play(world, scene, part, anyone) }
-    }
-  }
-}
-
-pub fn cast_scene(world: World, scene: Scene) -> Casting {
-  claim if result is :cast(cast) { is_fair(world, scene, cast) }
-  claim every other: List<Performer> {
-    if is_fair(world, scene, other) { result is :cast(cast) and is_best(world, scene, cast, other) }
-  }
-
-  claim if result is :short(shortage) { is_true_excuse(world, scene, shortage) }
-
-  shortlists = scene.parts.map(part => shortlist(world, scene, part))
-  favorites = scene.parts.map(part => favorite(world, scene, part))
-  if casting.favored_cast(shortlists, favorites) is some(cast) { return :cast(cast) }
-  role = shortlists.find_where(performers => performers.is_empty()) else return :short(:too_few)
-  :short(:nobody_for(scene.parts[role]))
-}
-
-// Whether the scene could be cast by its curtain if you stood by, as distractions wear off.
-pub fn can_cast_in_time(world: World, scene: Scene) -> Bool {
-  claim result == any cast: List<Performer> { can_be_had(world, scene, cast) }
-
-  casting.best_cast(scene.parts.map(part => hopefuls(world, scene, part))) is not none
-}
-
-// Returns the part's shortlist, and then those whose distractions will wear off in time to play it.
-fn hopefuls(world: World, scene: Scene, part: Part) -> List<Performer> {
-  claim every performer: Performer {
-    result.has(performer) == may_yet_play(world, scene, part, performer)
-  }
-
-  var performers = shortlist(world, scene, part)
-  for actor in plot.talent_for(part) {
-    turns_left = clock.curtain(scene) - world.hold_on(actor).distracted_until
-    is_near = distance(world.place_of(actor), scene.stage) <= turns_left
-    if is_available(world, scene, part, actor) and world.is_distracted(actor) and is_near {
-      performers.push(:actor(actor))
-    }
-  }
-
-  performers
-}
-
-// Returns who should be making for the stage. If the scene is short, as many of its parts are
-// covered as can be, in case someone comes free.
-pub fn called(world: World, scene: Scene) -> List<Performer> {
-  claim is_right_call(world, scene, result)
-
-  // Nobody is left at home whom the scene can't do without.
-  claim every hope: List<Performer> {
-    if can_be_had(world, scene, hope) {
-      any cast: List<Performer> { is_on_its_way(world, scene, cast, result) }
-    }
-  }
-
-  if cast_scene(world, scene) is :cast(cast) {
-    prove is_on_its_way(world, scene, cast, cast)
-    proof best_cast_respects_you(world, scene, cast)
-    return cast
-  }
-
-  shortlists = scene.parts.map(part => shortlist(world, scene, part))
-  favorites = scene.parts.map(part => favorite(world, scene, part))
-  seats = casting.fullest_cast(shortlists, favorites)
-  standbys = seats.filter_map(seat => seat)
-  prove every performer: Performer { standbys.has(performer) == seats.has(performer) }
-  prove every role in 0..favorites.size {
-    if favorites[role] is some(wanted) and shortlists[role].has(wanted) { seats.has(wanted) }
-  } by {
-    if favorites[role] is some(wanted) and shortlists[role].has(wanted) {
-      casting.favorite_stands_by(shortlists, favorites, seats, role, wanted)
-    }
-  }
-
-  prove every hope: List<Performer> {
-    if can_be_had(world, scene, hope) {
-      casting.is_cast_with_latecomers(shortlists, hope)
-        and is_on_its_way(world, scene, casting.with_standbys(shortlists, seats, hope), standbys)
-    }
-  }
-
-  standbys
-}
-
-fn has_offered(world: World, scene: Scene, part: Part) -> Bool {
-  part is :hero and world.player.volunteered_for == scene and world.player.place == scene.stage
-}
-
-// Returns who has first call on the part, if anyone has. You come before your own choice.
-fn favorite(world: World, scene: Scene, part: Part) -> Performer? {
-  claim every performer: Performer {
-    (result == performer) == is_wanted(world, scene, part, performer)
-  }
-
-  if has_offered(world, scene, part) { :you } else { :actor(try world.choice_for(part)) }
-}
-
-// Whether the actor could take the part, given time to travel and to get over any distraction.
-fn is_available(world: World, scene: Scene, part: Part, actor: Actor) -> Bool {
-  hold = world.hold_on(actor)
-  if hold.is_carried or world.career_of(actor) is not :working { return false }
-  not hold.is_friend or (world.choice_for(part) == actor and world.place_of(actor) == scene.stage)
-}
-
-// Returns everyone who could play the part by the time that the curtain rises, best first.
-fn shortlist(world: World, scene: Scene, part: Part) -> List<Performer> {
-  claim every performer: Performer {
-    result.has(performer) == may_play(world, scene, part, performer)
-  }
-
-  claim every later in 0..result.size {
-    every earlier in 0..later { rank(part, result[earlier]) < rank(part, result[later]) }
-  }
-
-  var performers = List<Performer>()
-  if has_offered(world, scene, part) { performers.push(:you) }
-
-  for actor in plot.talent_for(part) {
-    sets_out = if world.just_thrown == actor { world.now + 1 } else { world.now }
-    is_near = distance(world.place_of(actor), scene.stage) <= clock.curtain(scene) - sets_out
-    if is_available(world, scene, part, actor) and not world.is_distracted(actor) and is_near {
-      performers.push(:actor(actor))
-    }
-  }
-
-  performers
 }
