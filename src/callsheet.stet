@@ -31,14 +31,14 @@ pub fn cast_scene(world: World, scene: Scene) -> Casting {
   claim if result is :short(shortage) { is_true_excuse(world, scene, shortage) }
 
   shortlists = scene.parts.map(part => shortlist(world, scene, part))
-  favorites = scene.parts.map(part => favorite(world, scene, part))
+  favorites = scene.parts.map(part => favorite_for(world, scene, part))
   if casting.favored_cast(shortlists, favorites) is some(cast) { return :cast(cast) }
   role = shortlists.find_where(performers => performers.is_empty()) else return :short(:too_few)
   :short(:nobody_for(scene.parts[role]))
 }
 
-// Returns who should be making for the stage. If the scene is short, as many of its parts are
-// covered as can be, in case someone comes free.
+// Returns who should be making for the stage. If the scene is short, that's its stand-bys, who
+// cover as many of its parts as can be covered, in case someone comes free.
 pub fn called(world: World, scene: Scene) -> List<Performer> {
   claim is_right_call(world, scene, result)
 
@@ -56,15 +56,15 @@ pub fn called(world: World, scene: Scene) -> List<Performer> {
   }
 
   shortlists = scene.parts.map(part => shortlist(world, scene, part))
-  favorites = scene.parts.map(part => favorite(world, scene, part))
+  favorites = scene.parts.map(part => favorite_for(world, scene, part))
   seats = casting.fullest_cast(shortlists, favorites)
   standbys = seats.filter_map(seat => seat)
   prove every performer: Performer { standbys.has(performer) == seats.has(performer) }
   prove every role in 0..favorites.size {
-    if favorites[role] is some(wanted) and shortlists[role].has(wanted) { seats.has(wanted) }
+    if favorites[role] is some(favorite) and shortlists[role].has(favorite) { seats.has(favorite) }
   } by {
-    if favorites[role] is some(wanted) and shortlists[role].has(wanted) {
-      casting.favorite_stands_by(shortlists, favorites, seats, role, wanted)
+    if favorites[role] is some(favorite) and shortlists[role].has(favorite) {
+      casting.favorite_stands_by(shortlists, favorites, seats, role, favorite)
     }
   }
 
@@ -78,7 +78,7 @@ pub fn called(world: World, scene: Scene) -> List<Performer> {
   standbys
 }
 
-// Whether the scene could be cast by its curtain if you stood by, as distractions wear off.
+// Whether the scene could be cast by its curtain if you only waited, as distractions wear off.
 pub fn can_cast_in_time(world: World, scene: Scene) -> Bool {
   claim result == any cast: List<Performer> { can_be_had(world, scene, cast) }
 
@@ -127,10 +127,10 @@ fn hopefuls(world: World, scene: Scene, part: Part) -> List<Performer> {
   performers
 }
 
-// Returns who has first call on the part, if anyone has. You come before your own choice.
-fn favorite(world: World, scene: Scene, part: Part) -> Performer? {
+// A part's favorite has first call on it. That's you if you've offered, and otherwise your choice.
+fn favorite_for(world: World, scene: Scene, part: Part) -> Performer? {
   claim every performer: Performer {
-    (result == performer) == is_wanted(world, scene, part, performer)
+    (result == performer) == is_favorite(world, scene, part, performer)
   }
 
   if has_offered(world, scene, part) { :you } else { :actor(try world.choice_for(part)) }
@@ -193,7 +193,7 @@ pub spec fn may_yet_play(world: World, scene: Scene, part: Part, performer: Perf
     and sets_out + distance(world.place_of(actor), scene.stage) <= clock.curtain(scene)
 }
 
-// Whether this cast could be on the stage in time, if you stood by.
+// Whether this cast could be on the stage in time, if you only waited.
 pub spec fn can_be_had(world: World, scene: Scene, cast: [Performer]) -> Bool {
   cast.size == scene.parts.size
     and casting.is_distinct(cast)
@@ -206,15 +206,14 @@ spec fn rank(part: Part, performer: Performer) -> Int {
   plot.talent_for(part).find(actor) else plot.talent_for(part).size
 }
 
-// Whether the performer is the one that you want in this part: you if you've offered, and otherwise
-// your choice.
-spec fn is_wanted(world: World, scene: Scene, part: Part, performer: Performer) -> Bool {
+// Whether the performer is this part's favorite: you if you've offered, and otherwise your choice.
+spec fn is_favorite(world: World, scene: Scene, part: Part, performer: Performer) -> Bool {
   if may_play(world, scene, part, :you) { return performer is :you }
   performer is :actor(actor) and world.choice_for(part) == actor
 }
 
-// Whether two casts grant the same of your wishes for the roles before this one.
-spec fn grant_alike(
+// Whether each role before this one goes to its favorite in both casts, or in neither.
+spec fn favor_alike(
   world: World,
   scene: Scene,
   role: Int,
@@ -222,22 +221,22 @@ spec fn grant_alike(
   other: [Performer],
 ) -> Bool {
   role <= cast.size and cast.size == scene.parts.size == other.size and every earlier in 0..role {
-    is_wanted(world, scene, scene.parts[earlier], cast[earlier])
-      == is_wanted(world, scene, scene.parts[earlier], other[earlier])
+    is_favorite(world, scene, scene.parts[earlier], cast[earlier])
+      == is_favorite(world, scene, scene.parts[earlier], other[earlier])
   }
 }
 
-// Of the wishes that only one of two casts grants, `cast` grants the highest billed. If they grant
-// the same wishes, it ranks as high.
+// Of the favorites who have their role in only one of two casts, the highest billed is in `cast`.
+// If there's no such favorite, it ranks as high.
 pub spec fn is_best(world: World, scene: Scene, cast: [Performer], other: [Performer]) -> Bool {
   cast.size == scene.parts.size == other.size
     and every role, part in scene.parts {
-      if grant_alike(world, scene, role, cast, other)
-          and is_wanted(world, scene, part, other[role]) {
-        is_wanted(world, scene, part, cast[role])
+      if favor_alike(world, scene, role, cast, other)
+          and is_favorite(world, scene, part, other[role]) {
+        is_favorite(world, scene, part, cast[role])
       }
     }
-    and if grant_alike(world, scene, cast.size, cast, other) { ranks_as_high(scene, cast, other) }
+    and if favor_alike(world, scene, cast.size, cast, other) { ranks_as_high(scene, cast, other) }
 }
 
 // At the first role where two casts of this scene differ, `cast` has the better performer.
@@ -280,12 +279,12 @@ spec fn would_cost(world: World, scene: Scene, cast: [Performer], role: Int, act
   }
 }
 
-// Whether these performers include everyone whom you want in a part and who may play it.
-spec fn has_everyone_wanted(world: World, scene: Scene, performers: [Performer]) -> Bool {
+// Whether these performers include each favorite who may play their part.
+spec fn has_every_favorite(world: World, scene: Scene, performers: [Performer]) -> Bool {
   every role in 0..scene.parts.size {
     every performer: Performer {
       part = scene.parts[role]
-      if is_wanted(world, scene, part, performer) and may_play(world, scene, part, performer) {
+      if is_favorite(world, scene, part, performer) and may_play(world, scene, part, performer) {
         performers.has(performer)
       }
     }
@@ -296,7 +295,7 @@ spec fn has_everyone_wanted(world: World, scene: Scene, performers: [Performer])
 // could play their part. If it can be cast, they're its best cast.
 pub spec fn is_right_call(world: World, scene: Scene, call: [Performer]) -> Bool {
   call.size <= scene.parts.size
-    and has_everyone_wanted(world, scene, call)
+    and has_every_favorite(world, scene, call)
     and every performer in call {
       any part in scene.parts { may_play(world, scene, part, performer) }
     }
@@ -330,25 +329,25 @@ pub spec fn is_true_excuse(world: World, scene: Scene, shortage: Shortage) -> Bo
   }
 }
 
-// If someone you want were left out, putting them in would make a better cast.
+// If a favorite were left out, putting them in would make a better cast.
 proof fn is_never_left_out(
   world: World,
   scene: Scene,
   cast: [Performer],
   role: Int,
-  wanted: Performer,
+  favorite: Performer,
 ) {
   require is_fair(world, scene, cast) and 0 <= role < cast.size
   require every other: List<Performer> {
     if is_fair(world, scene, other) { is_best(world, scene, cast, other) }
   }
 
-  require is_wanted(world, scene, scene.parts[role], wanted)
-  require may_play(world, scene, scene.parts[role], wanted)
-  claim cast.has(wanted)
+  require is_favorite(world, scene, scene.parts[role], favorite)
+  require may_play(world, scene, scene.parts[role], favorite)
+  claim cast.has(favorite)
 
-  if not cast.has(wanted) {
-    swapped = cast.with_item_at(role, wanted)
+  if not cast.has(favorite) {
+    swapped = cast.with_item_at(role, favorite)
     prove is_fair(world, scene, swapped)
   }
 }
@@ -359,20 +358,20 @@ pub proof fn best_cast_respects_you(world: World, scene: Scene, cast: [Performer
     if is_fair(world, scene, other) { is_best(world, scene, cast, other) }
   }
 
-  claim has_everyone_wanted(world, scene, cast)
+  claim has_every_favorite(world, scene, cast)
   claim respects_you(world, scene, cast)
 
   prove every role in 0..cast.size {
-    every wanted: Performer {
+    every favorite: Performer {
       part = scene.parts[role]
-      if is_wanted(world, scene, part, wanted) and may_play(world, scene, part, wanted) {
-        cast.has(wanted)
+      if is_favorite(world, scene, part, favorite) and may_play(world, scene, part, favorite) {
+        cast.has(favorite)
       }
     }
   } by {
-    if is_wanted(world, scene, scene.parts[role], wanted)
-        and may_play(world, scene, scene.parts[role], wanted) {
-      is_never_left_out(world, scene, cast, role, wanted)
+    if is_favorite(world, scene, scene.parts[role], favorite)
+        and may_play(world, scene, scene.parts[role], favorite) {
+      is_never_left_out(world, scene, cast, role, favorite)
     }
   }
 }

@@ -60,10 +60,10 @@ fn performer_for(player: Player) -> Performer {
 
 test "whoever comes free late, the best cast needs only them and the stand-bys" (
   players: Shortlists,
-  wishes: [Player?; 4],
+  favored: [Player?; 4],
 ) {
   shortlists = players.map(list => list.map(player => performer_for(player)))
-  favorites = wishes[..players.size].map(wish => wish.map(player => performer_for(player)))
+  favorites = favored[..players.size].map(pick => pick.map(player => performer_for(player)))
   for choice in 0..32 {
     late = Player.all.filter(player => (choice >> Int(player)) % 2 == 1).map(p => performer_for(p))
     in_time = shortlists.map(list => list.filter(other => not late.has(other)))
@@ -96,9 +96,9 @@ fn first_seating(shortlists: [List<Performer>], favorites: [Performer?]) -> List
 
 test "the stand-bys are as full as can be, then favor the favorites, and then are the best" (
   players: Shortlists,
-  wishes: [Player?; 4],
+  favored: [Player?; 4],
 ) {
   shortlists = players.map(list => list.map(player => performer_for(player)))
-  favorites = wishes[..players.size].map(wish => wish.map(player => performer_for(player)))
+  favorites = favored[..players.size].map(pick => pick.map(player => performer_for(player)))
   expect fullest_cast(shortlists, favorites) == first_seating(shortlists, favorites)
 }

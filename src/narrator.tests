@@ -82,7 +82,7 @@ test "the rest of the cast stand by for a scene that's short, so the right part 
   expect epic.record.last() == :short(:nobody_for(:blade))
 }
 
-// A plain model of who can be had for a part if you stand by until the curtain, best first. It
+// A plain model of who can be had for a part if you wait for the curtain, best first. It
 // counts anyone whose distraction will wear off in time. Someone who's been thrown in this turn has
 // had their road for it.
 fn to_be_had(world: World, scene: Scene, part: Part, thrown: Actor? = none) -> List<Performer> {
@@ -127,14 +127,14 @@ fn expect_outcome(outcome: Casting, best: List<Performer>?) {
   }
 }
 
-// Stands by until the next curtain, and expects the scene to be played as the model says.
+// Waits for the next curtain, and expects the scene to be played as the model says.
 fn expect_best_cast_plays(epic: Epic) {
   scene = epic.next_scene() else return
   shortlists = scene.parts.map(part => to_be_had(epic.world, scene, part))
   expect_outcome(plays.outcome_if_you_wait(epic, scene), first_cast(epic.world, scene, shortlists))
 }
 
-test "if you stand by, the best cast to be had plays, even in a scene that's short now" (
+test "if you only wait, the best cast to be had plays, even in a scene that's short now" (
   seed: u32,
 ) {
   _ = plays.play_at_random(:saboteur, seed, (_, _, epic) => expect_best_cast_plays(epic))
@@ -213,9 +213,7 @@ test "if you let someone go or turn up late, the best cast that could have been 
   })
 }
 
-test "on a day of casting, the best cast to be had plays whether you stand by or relent" (
-  seed: u32,
-) {
+test "on a day of casting, the best cast to be had plays whether you wait or relent" (seed: u32) {
   var rng = random.new(seed)
   _ = plays.play_at_random(:director, seed, (_, _, epic) => {
     expect_best_cast_plays(epic)
@@ -330,9 +328,7 @@ test "someone whom you throw off the stage doesn't walk back in the same turn" {
   expect epic.record.last() == :cast([:actor(:ostrich), :actor(:naiad), :actor(:baguette)])
 }
 
-test "on a day of throwing, the best cast to be had plays whether you stand by or relent" (
-  seed: u32,
-) {
+test "on a day of throwing, the best cast to be had plays whether you wait or relent" (seed: u32) {
   var rng = random.new(seed)
   _ = plays.play_at_random(:thrower, seed, (_, _, epic) => {
     expect_best_cast_plays(epic)
