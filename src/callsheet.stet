@@ -99,9 +99,9 @@ fn shortlist(world: World, scene: Scene, part: Part) -> List<Performer> {
   if has_offered(world, scene, part) { performers.push(:you) }
 
   for actor in plot.talent_for(part) {
-    sets_out = if world.just_thrown == actor { world.now + 1 } else { world.now }
-    is_near = distance(world.place_of(actor), scene.stage) <= clock.curtain(scene) - sets_out
-    if is_available(world, scene, part, actor) and not world.is_distracted(actor) and is_near {
+    if is_available(world, scene, part, actor)
+        and not world.is_distracted(actor)
+        and is_near_enough(world, scene, actor) {
       performers.push(:actor(actor))
     }
   }
@@ -117,9 +117,9 @@ fn hopefuls(world: World, scene: Scene, part: Part) -> List<Performer> {
 
   var performers = shortlist(world, scene, part)
   for actor in plot.talent_for(part) {
-    turns_left = clock.curtain(scene) - world.hold_on(actor).distracted_until
-    is_near = distance(world.place_of(actor), scene.stage) <= turns_left
-    if is_available(world, scene, part, actor) and world.is_distracted(actor) and is_near {
+    if is_available(world, scene, part, actor)
+        and world.is_distracted(actor)
+        and is_near_enough(world, scene, actor) {
       performers.push(:actor(actor))
     }
   }
@@ -145,6 +145,14 @@ fn is_available(world: World, scene: Scene, part: Part, actor: Actor) -> Bool {
   hold = world.hold_on(actor)
   if hold.is_carried or world.career_of(actor) is not :working { return false }
   not hold.is_friend or (world.choice_for(part) == actor and world.place_of(actor) == scene.stage)
+}
+
+// Whether the actor could reach the stage by the curtain, setting out once they've landed from any
+// throw and got over any distraction.
+fn is_near_enough(world: World, scene: Scene, actor: Actor) -> Bool {
+  landed = if world.just_thrown == actor { world.now + 1 } else { world.now }
+  sets_out = max(landed, world.hold_on(actor).distracted_until)
+  distance(world.place_of(actor), scene.stage) <= clock.curtain(scene) - sets_out
 }
 
 // The rest of this file never runs. It states the rules that the claims above use, and is written
