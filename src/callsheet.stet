@@ -13,6 +13,9 @@ pub type Shortage = nobody_for(Part) | too_few
 
 pub data Role { part: Part, performer: Performer }
 
+// Whom the narrator has to choose from, with an entry in each list for each of the scene's parts.
+data Candidates { shortlists: List<List<Performer>>, favorites: List<Performer?> }
+
 pub fn Role.is_understudy(self) -> Bool { @performer != @part.original() }
 
 // Pairs each of the scene's parts with its performer. A scene that can't be cast has no roles.
@@ -30,8 +33,7 @@ pub fn cast_scene(world: World, scene: Scene) -> Casting {
 
   claim if result is :short(shortage) { is_true_excuse(world, scene, shortage) }
 
-  shortlists = scene.parts.map(part => shortlist(world, scene, part))
-  favorites = scene.parts.map(part => favorite_for(world, scene, part))
+  Candidates { shortlists, favorites } = candidates(world, scene)
   if casting.favored_cast(shortlists, favorites) is some(cast) { return :cast(cast) }
   role = shortlists.find_where(performers => performers.is_empty()) else return :short(:too_few)
   :short(:nobody_for(scene.parts[role]))
@@ -49,14 +51,13 @@ pub fn called(world: World, scene: Scene) -> List<Performer> {
     }
   }
 
-  if cast_scene(world, scene) is :cast(cast) {
+  Candidates { shortlists, favorites } = candidates(world, scene)
+  if casting.favored_cast(shortlists, favorites) is some(cast) {
     prove is_on_its_way(world, scene, cast, cast)
     proof best_cast_respects_you(world, scene, cast)
     return cast
   }
 
-  shortlists = scene.parts.map(part => shortlist(world, scene, part))
-  favorites = scene.parts.map(part => favorite_for(world, scene, part))
   seats = casting.fullest_cast(shortlists, favorites)
   standbys = seats.filter_map(seat => seat)
   prove every performer: Performer { standbys.has(performer) == seats.has(performer) }
@@ -83,6 +84,13 @@ pub fn can_cast_in_time(world: World, scene: Scene) -> Bool {
   claim result == any cast: List<Performer> { can_be_had(world, scene, cast) }
 
   casting.best_cast(scene.parts.map(part => hopefuls(world, scene, part))) is not none
+}
+
+fn candidates(world: World, scene: Scene) -> Candidates {
+  Candidates {
+    shortlists: scene.parts.map(part => shortlist(world, scene, part)),
+    favorites: scene.parts.map(part => favorite_for(world, scene, part)),
+  }
 }
 
 // Returns everyone who could play the part by the time that the curtain rises, best first.
