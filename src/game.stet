@@ -200,7 +200,7 @@ fn Game.spend(edit self, action: Action, turns: Int, edit page: Page) {
     step = if turn == 0 { action } else { :wait }
     before = copy @epic
     @epic.take_turn(step) catch refusal { return page.say(replies.refused(@epic, refusal)) }
-    if replies.done(before, @epic, step) is some(reply) { page.say(reply) }
-    news.report(before, @epic, edit page)
+    if replies.done(before, step, @epic) is some(reply) { page.say(reply) }
+    news.report(before, step, @epic, edit page)
   }
 }

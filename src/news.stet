@@ -9,9 +9,9 @@ import ./script
 import ./troupe { Actor, titles }
 import ./views
 import ./wear
-import ./world { World }
+import ./world { Action, World }
 
-pub fn report(before: Epic, after: Epic, edit page: Page) {
+pub fn report(before: Epic, action: Action, after: Epic, edit page: Page) {
   scene = before.next_scene() else panic("a turn was taken")
   is_curtain = after.record.size > before.record.size
 
@@ -20,7 +20,7 @@ pub fn report(before: Epic, after: Epic, edit page: Page) {
   // A scene that's lost at the last moment gets no warning, as it's about to be dropped.
   is_dropped = is_curtain and after.casting_of(scene) is :short(_)
   if not is_dropped { page.say_all(recasting(before, after, scene)) }
-  page.say_all(traffic(before.world, after.world, scene))
+  page.say_all(traffic(before.world, action, after.world, scene))
   if is_curtain {
     tell_scene(after, scene, edit page)
     page.say_all(resignations(before.world, after.world) + [wear.verdict(after.record, scene)])
@@ -99,10 +99,10 @@ fn excuse(shortage: Shortage) -> Text {
 }
 
 // Reports who came to or left the place where the player stayed. Being thrown isn't an exit.
-fn traffic(before: World, after: World, scene: Scene) -> List<Text> {
+fn traffic(before: World, action: Action, after: World, scene: Scene) -> List<Text> {
   if before.player.place != after.player.place { return [] }
   var left = Actor.all.filter(actor => before.is_here(actor) and not after.is_here(actor))
-  if after.player.deeds.last() is some(:throw(thrown, _)) { left.retain(actor => actor != thrown) }
+  if action is :throw(thrown, _) { left.retain(actor => actor != thrown) }
   came = Actor.all.filter(actor => after.is_here(actor) and not before.is_here(actor))
   var sentences = List<Text>()
   for is_working, party in left.group_by(actor => before.career_of(actor) is :working) {

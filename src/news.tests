@@ -2,15 +2,16 @@ import ./plays
 import ./wording
 import ./world { Action }
 
-fn news_between(before: Epic, after: Epic) -> Text {
+fn news_between(before: Epic, action: Action, after: Epic) -> Text {
   var told = Page()
-  report(before, after, edit told)
+  report(before, action, after, edit told)
   told.unwrapped()
 }
 
 // Returns the news of the last of these actions.
 fn news_of(actions: [Action]) -> Text {
-  news_between(plays.after(actions[..actions.size - 1]), plays.after(actions))
+  last = actions.size - 1
+  news_between(plays.after(actions[..last]), actions[last], plays.after(actions))
 }
 
 test "a recast is reported as it happens" {
@@ -60,7 +61,7 @@ fn expect_every_scene_told(day: Epic) {
   for action in day.world.player.deeds {
     before = copy epic
     epic.take_turn(action)
-    news = news_between(before, epic)
+    news = news_between(before, action, epic)
     for at, scene in Scene.all {
       is_due = before.record.size == at and epic.record.size > at
       expect news.contains("{scene.heading()}: DROPPED ===")
@@ -96,12 +97,12 @@ test "someone who resigns after a scene isn't recast in it" {
 }
 
 test "the recasts that you hear of add up to the cast that plays" (seed: u32) {
-  _ = plays.play_at_random(:wanderer, seed, (before, _, after) => {
+  _ = plays.play_at_random(:wanderer, seed, (before, action, after) => {
     scene = before.next_scene() else panic("a turn was taken")
     is_curtain = after.next_scene() != scene
     roles = if is_curtain { after.record[Int(scene)].roles(scene) } else { after.call_sheet() }
     if roles.is_empty() or before.call_sheet().is_empty() { return }
-    news = news_between(before, after)
+    news = news_between(before, action, after)
     for at, was in before.call_sheet() {
       change = "{was.part.title} passes from {was.performer.title()}"
       if roles[at] == was {
@@ -127,11 +128,11 @@ fn true_forecast(epic: Epic, scene: Scene) -> Text {
 }
 
 test "the notice of a scene gives each part to whoever is cast in it" (seed: u32) {
-  _ = plays.play_at_random(:wanderer, seed, (before, _, after) => {
+  _ = plays.play_at_random(:wanderer, seed, (before, action, after) => {
     scene = after.next_scene() else return
     if before.next_scene() == scene { return }
     (_, some(notice)) =
-      news_between(before, after).cut_text("Next, ") else panic("there's a notice")
+      news_between(before, action, after).cut_text("Next, ") else panic("there's a notice")
     expect notice.contains(scene.heading())
     match callsheet.cast_scene(after.world, scene) {
       :cast(cast) => expect wording.billed(notice, scene) == cast
@@ -141,8 +142,8 @@ test "the notice of a scene gives each part to whoever is cast in it" (seed: u32
 }
 
 test "you hear of each resignation, and of no other" (seed: u32) {
-  _ = plays.play_at_random(:wanderer, seed, (before, _, after) => {
-    news = news_between(before, after)
+  _ = plays.play_at_random(:wanderer, seed, (before, action, after) => {
+    news = news_between(before, action, after)
     for actor in Actor.all {
       has_resigned =
         before.world.career_of(actor) is :working and after.world.career_of(actor) is not :working
@@ -152,11 +153,11 @@ test "you hear of each resignation, and of no other" (seed: u32) {
 }
 
 test "you hear whenever a scene falls short, its forecast changes, or it's back on" (seed: u32) {
-  _ = plays.play_at_random(:saboteur, seed, (before, _, after) => {
+  _ = plays.play_at_random(:saboteur, seed, (before, action, after) => {
     scene = before.next_scene() else panic("a turn was taken")
     was_short = callsheet.cast_scene(before.world, scene) is :short(_)
     now = after.record.get(Int(scene)) else callsheet.cast_scene(after.world, scene)
-    news = news_between(before, after)
+    news = news_between(before, action, after)
     is_short = now is :short(_) and after.next_scene() == scene
     is_lost = is_short and not was_short
     has_changed =
@@ -190,7 +191,7 @@ fn expect_traffic_told(before: Epic, action: Action, after: Epic) {
   moved = Actor.all.filter(actor => before.world.place_of(actor) != after.world.place_of(actor))
   thrown: Actor? = if action is :throw(actor, _) { actor } else { none }
   left = moved.filter(actor => before.world.place_of(actor) == here and thrown != actor)
-  news = news_between(before, after)
+  news = news_between(before, action, after)
   expect named_in(news, "Enter ", "") == moved.filter(actor => after.world.place_of(actor) == here)
   expect named_in(news, "Ex", "") == left
   expect named_in(news, "Ex", ", for lunch")
@@ -211,16 +212,16 @@ test "you hear that a distraction is over ninety minutes after you last caused i
   var ends = Map<Actor, Int>()
   _ = plays.play_at_random(:saboteur, seed, (before, action, after) => {
     if action is :distract(actor) { ends[actor] = before.world.now + 9 }
-    expect named_in(news_between(before, after), "", "is no longer distracted")
+    expect named_in(news_between(before, action, after), "", "is no longer distracted")
       == Actor.all.filter(actor => ends.get(actor) == after.world.now)
   })
 }
 
 test "whatever you were last told about the next scene comes true if you only wait" (seed: u32) {
   var is_promised = true  // The day opens with a cast for the first scene.
-  _ = plays.play_at_random(:saboteur, seed, (before, _, after) => {
+  _ = plays.play_at_random(:saboteur, seed, (before, action, after) => {
     scene = after.next_scene() else return
-    for sentence in news_between(before, after).split_text(". ") {
+    for sentence in news_between(before, action, after).split_text(". ") {
       if sentence.contains("Scene {scene.numeral} will be dropped") { is_promised = false }
       good_news = [
         "to save Scene {scene.numeral}",

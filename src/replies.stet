@@ -130,24 +130,24 @@ pub fn setting_off(epic: Epic, goal: Place) -> Text {
 }
 
 // Describes an action that has just been taken. Walks and waits are described once, as they begin.
-pub fn done(before: Epic, epic: Epic, action: Action) -> Text? {
+pub fn done(before: Epic, action: Action, after: Epic) -> Text? {
   match action {
     :wait | :walk(_) => none
     :carry(actor) => banter.carried(actor)
     :put_down(actor) => "You put {actor.title()} down, more or less the right way up."
     :throw(actor, direction) => {
-      landing = epic.world.place_of(actor)
+      landing = after.world.place_of(actor)
       "You throw {actor.title()} {direction.name}. There is a distant complaint from the {landing.name}."
     }
-    :befriend(actor) => "{banter.befriended(actor)} ({subject(actor)} {loyalty(epic, actor)}.)"
+    :befriend(actor) => "{banter.befriended(actor)} ({subject(actor)} {loyalty(after, actor)}.)"
     :dismiss(actor) => "You and {actor.title()} agree to see other people."
     :distract(actor) => {
-      until = clock.show(epic.world.hold_on(actor).distracted_until)
+      until = clock.show(after.world.hold_on(actor).distracted_until)
       "{banter.distracted(actor)} (Distracted until {until}.)"
     }
     :choose(actor, part) =>
       "You have a word with the narrator. ({subject(actor)} is your choice for {part.title}.)"
-    :eat => lunch(before, epic)
+    :eat => lunch(before, after)
     :volunteer(_) => "You offer to play the Hero. The narrator tries not to look grateful."
   }
 }
@@ -161,11 +161,11 @@ fn loyalty(epic: Epic, actor: Actor) -> Text {
 }
 
 // The meal is served as you sit down, before anyone moves. Company can arrive while you eat.
-fn lunch(before: Epic, epic: Epic) -> Text {
-  meal = banter.lunch(epic.world.lunches(), is_cook_in: before.world.is_here(:cook))
+fn lunch(before: Epic, after: Epic) -> Text {
+  meal = banter.lunch(after.world.lunches(), is_cook_in: before.world.is_here(:cook))
   guests = Actor.all.filter(actor => {
-    epic.world.is_here(actor)
-      and (epic.world.hold_on(actor).is_friend or epic.world.career_of(actor) is not :working)
+    after.world.is_here(actor)
+      and (after.world.hold_on(actor).is_friend or after.world.career_of(actor) is not :working)
   })
 
   company = if guests.is_empty() { "" } else { " You share the table with {titles(guests)}." }
