@@ -41,7 +41,7 @@ pub fn announce(epic: Epic, edit page: Page) {
 fn recoveries(before: World, after: World) -> List<Text> {
   Actor.all
     .filter(actor => before.is_distracted(actor) and not after.is_distracted(actor))
-    .map(actor => "{capitalize(actor.title())} is no longer distracted.")
+    .map(actor => "{actor.capitalized_title()} is no longer distracted.")
 }
 
 fn recasting(before: Epic, after: Epic, scene: Scene) -> List<Text> {
@@ -145,7 +145,7 @@ fn tell_scene(epic: Epic, scene: Scene, edit page: Page) {
 fn resignations(before: World, after: World) -> List<Text> {
   Actor.all
     .filter(actor => before.career_of(actor) is :working and after.career_of(actor) is not :working)
-    .map(actor => "{capitalize(actor.title())} resigns{parting_shot(actor)}.")
+    .map(actor => "{actor.capitalized_title()} resigns{parting_shot(actor)}.")
 }
 
 table parting_shot(actor: Actor) -> Str {

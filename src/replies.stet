@@ -100,21 +100,23 @@ pub fn refused(epic: Epic, refusal: Refusal) -> Text {
   match refusal {
     :no_road => "That way the scenery stops. There's just a man with a paintbrush."
     :not_here(actor) =>
-      "{subject(actor)} is {epic.world.place_of(actor).located()}, and you are not."
+      "{actor.capitalized_title()} is {epic.world.place_of(actor).located()}, and you are not."
     :already_carried(actor) => "You are already carrying {actor.title()}."
     :arms_full(actor) => "You can't manage {actor.title()} as well as {titles(epic.world.carried())}. DROP something first."
     :not_carried(actor) => "You aren't carrying {actor.title()}."
-    :too_big(actor) => "{subject(actor)} is too big to throw."
-    :would_follow(actor) => "{subject(actor)} would only follow you back."
+    :too_big(actor) => "{actor.capitalized_title()} is too big to throw."
+    :would_follow(actor) => "{actor.capitalized_title()} would only follow you back."
     :already_friend(actor) => "You and {actor.title()} could hardly be closer."
-    :no_pie(actor) => "{subject(actor)} is open to friendship, but you are out of pies. Have LUNCH."
+    :no_pie(actor) =>
+      "{actor.capitalized_title()} is open to friendship, but you are out of pies. Have LUNCH."
     :not_friend(actor) =>
       "You can only dismiss a friend, and {actor.title()} is merely a colleague."
     :not_able(actor, part) =>
       "{capitalize(part.title)} has to {part.demand}, and {actor.title()} can't."
-    :resigned(actor) => "{subject(actor)} has resigned."
+    :resigned(actor) => "{actor.capitalized_title()} has resigned."
     :no_scene_left(part) => "No scene to come has {part.title} in it."
-    :already_chosen(actor, part) => "{subject(actor)} is already your choice for {part.title}."
+    :already_chosen(actor, part) =>
+      "{actor.capitalized_title()} is already your choice for {part.title}."
     :not_at_inn => "Lunch is served at the inn."
     :no_hero(scene) =>
       "The Hero isn't in {scene.heading()}. The narrator is touched that you asked."
@@ -139,14 +141,14 @@ pub fn done(before: Epic, action: Action, after: Epic) -> Text? {
       landing = after.world.place_of(actor)
       "You throw {actor.title()} {direction.name}. There is a distant complaint from the {landing.name}."
     }
-    :befriend(actor) => "{banter.befriended(actor)} ({subject(actor)} {loyalty(after, actor)}.)"
+    :befriend(actor) =>
+      "{banter.befriended(actor)} ({actor.capitalized_title()} {loyalty(after, actor)}.)"
     :dismiss(actor) => "You and {actor.title()} agree to see other people."
     :distract(actor) => {
       until = clock.show(after.world.hold_on(actor).distracted_until)
       "{banter.distracted(actor)} (Distracted until {until}.)"
     }
-    :choose(actor, part) =>
-      "You have a word with the narrator. ({subject(actor)} is your choice for {part.title}.)"
+    :choose(actor, part) => "You have a word with the narrator. ({actor.capitalized_title()} is your choice for {part.title}.)"
     :eat => lunch(before, after)
     :volunteer(_) => "You offer to play the Hero. The narrator tries not to look grateful."
   }
@@ -173,12 +175,13 @@ fn lunch(before: Epic, after: Epic) -> Text {
 }
 
 pub fn ride(actor: Actor) -> Text {
-  if not plot.is_able(:actor(actor), :steed) { return "{subject(actor)} is not built for it." }
+  if not plot.is_able(:actor(actor), :steed) {
+    return "{actor.capitalized_title()} is not built for it."
+  }
+
   "You get on {actor.title()}, and then, with the ease of long practice, off. (To be in a scene, PERFORM.)"
 }
 
 pub fn taste(actor: Actor) -> Text {
-  "{subject(actor)} is a colleague, and protected by the union. Have LUNCH instead."
+  "{actor.capitalized_title()} is a colleague, and protected by the union. Have LUNCH instead."
 }
-
-fn subject(actor: Actor) -> Text { capitalize(actor.title()) }

@@ -36,6 +36,9 @@ pub type Performer = you | actor(Actor)
 
 pub fn Actor.title(self) -> Text { "the {@name}" }
 
+// Returns the title as it begins a sentence.
+pub fn Actor.capitalized_title(self) -> Text { page.capitalize(@title()) }
+
 pub fn Performer.title(self) -> Text {
   match self {
     :you => "you"
