@@ -48,8 +48,8 @@ pub fn capitalize(text: Str) -> Text {
 }
 
 // Joins items as in "this, that and the other".
-pub fn listing(items: [Text], conjunction: Str = "and") -> Text {
+pub fn listing(items: [Text]) -> Text {
   if items.size < 2 { return items.join("") }
   last = items.size - 1
-  "{items[..last].join(", ")} {conjunction} {items[last]}"
+  "{items[..last].join(", ")} and {items[last]}"
 }

@@ -2,7 +2,7 @@ expect capitalize("the ostrich") == "The ostrich"
 expect capitalize("") == ""
 expect listing([]) == ""
 expect listing(["a"]) == "a"
-expect listing(["a", "b"], "or") == "a or b"
+expect listing(["a", "b"]) == "a and b"
 expect listing(["a", "b", "c"]) == "a, b and c"
 
 test "long text wraps beside its label" {
