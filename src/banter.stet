@@ -1,4 +1,5 @@
-// How each actor takes to being talked to, befriended, distracted and carried off.
+// How each actor takes to being talked to, befriended, distracted and carried off, and what's
+// served at each of the day's lunches.
 import ./troupe { Actor }
 
 pub table chat(actor: Actor) -> Str {
