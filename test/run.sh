@@ -8,8 +8,13 @@ expect_text() {
 
 # The example in README.md.
 printf 'carry ostrich\nlunch\nquit\n' | "$PROGRAM" > out
-expect_text 'the Hero passes from the ostrich to the squire'
-expect_text 'The squire mounted the goat'
+expect_text "[11:30, at the racecourse. Scene I is here at 12:00.] You pick up the ostrich. You \
+both feel that it works better this way round. The narrator's pencil scratches: the Hero passes \
+from the ostrich to the squire. [11:40, at the racecourse. Scene I is here at 12:00.] You set off \
+for the inn with the ostrich. You have leek soup and a heel of bread, and nobody asks you to save \
+anything. (You now have three pies, for making friends.) === 12:00 Scene I, The Great Race === A \
+herald brings word, with a fanfare. The squire mounted the goat and thundered round the course, \
+finishing first in a field of one."
 expect_text 'You carried the ostrich'
 
 # A hero who turns up for everything.
