@@ -31,52 +31,40 @@
     in that turn. She needn't be free.
 
 ## Other rules that a player would notice
-- The day runs from 11:30 to 8:00 in turns of ten minutes, with a scene on each hour from noon. You
-  act first in a turn, and then the narrator recasts and the cast walks one road.
-- A road, a CAST or one piece of meddling takes a turn, and lunch takes three. Looking, talking, and
-  anything that's refused or not understood take none.
+These are the ones that neither SPEC.md nor README.md gives.
+
+### What you type
 - Meddling is never guessed at. It takes a set phrase, such as "pick the goose up" or "give the
   troll a pie", so "get into the wheelbarrow" and "drop the squire at the inn" do nothing. Nor does
   "act up" perform, or "run off the bridge" walk you there.
-- "To the north" is a direction, so it walks. A place's name with no verb gets a hint, even if
-  you're there already.
-- You start with one pie, and lunch makes it three. A friend costs a pie, and refuses all roles but
-  the one that you chose for them, which they can only be cast in while they're at the stage. A
-  creature who's your friend follows you, even while distracted, and a prop stays where it is.
-- A distraction lasts ninety minutes from the last time that you caused it.
-- Your arms hold four units. Small things are one, people and large props are two, the ostrich is
-  three, and the troll and the dragon are four.
-- The news doesn't give a throw as an exit, and the credits don't list it.
-- THROW takes just a name and then a direction, or its first letter. Any other THROW line gets a
-  hint, even "throw the goose to the north".
-- THROW is refused for the first of these: you aren't carrying them, they take up more than one
-  unit, they're a friend with legs, or there's no road that way.
-- You can only play the Hero, and only by asking on the stage of the next scene.
-- CAST takes just the words NAME AS PART, where a part is its short name or its full title. Any
-  other CAST line gets a hint, except that CAST alone, or with only words such as "around", is WHO.
-- CAST is refused for the first of these: they aren't here, they aren't able, they've resigned, no
-  scene to come has the part, or they're already your choice for it. They needn't be free.
-- A choice is still listed after they resign, or the part's last scene is over.
-- Of the parts that don't go to you or your choices, top billing is cast first, and may take someone
-  from a lesser role. A role goes back to your choice, or someone better, if they come free in time.
-- While a scene is short, stand-bys go to the stage for as many of its parts as can be filled at
-  once, in case someone comes free, and then favor your choices in order of billing. It's dropped at
-  its curtain, and never staged late or elsewhere.
-- A scene with no cast has a forecast, for if you only wait until its curtain: it will be dropped,
-  or a distraction will wear off in time to save it. That ends the warning when the scene is
-  announced or loses its cast, and PLOT shows it too.
-- If a turn changes that forecast, the news gives the new one alone, where it would tell of a
-  recast. It isn't repeated while it holds, or given in the turn in which the curtain rises.
-- After a scene with an understudy in it, those who played their own parts resign for good, except
-  you and the ostrich. They go to the inn, but once you've held them they stay where you leave them.
-- A friend who resigns is held already, so they don't go to the inn, however soon you dismiss them.
-- A label gives whichever of these apply, in order: "in your arms" or else "your friend", then
-  "distracted until", and then "resigned" or the part that they're cast in.
+- "To the north" is a direction, so it walks. The bare name of the place where you are gets the same
+  hint as any other place, and GO with that name says that you're already there.
+- CAST takes just the words NAME AS PART. Any other CAST line gets a hint, except that CAST alone,
+  or with only words such as "around", is WHO.
+- THROW takes just a name and then a direction. Any other THROW line gets a hint, even "throw the
+  goose to the north".
 - LOOK PART has all the forms of LOOK NAME, including WHERE, FIND and the part by itself. A line
   that names both an actor and a part looks at the actor, unless it's the part "with" or "about"
   them. WHERE and FIND don't take a place.
-- Anyone else who has no role stays where they are.
 - BALLAD, EXIT and Q take no time and change nothing. BALLAD points you to PLOT, and the other two
   to GO and QUIT.
-- Quitting, or the end of the input, plays out the day with you standing still and keeping hold of
-  everything. The ballad follows at once, with no news in between. Nothing is saved.
+
+### What you can do
+- You can't play any part but the Hero.
+- Your arms hold four units. Small things are one, people and large props are two, the ostrich is
+  three, and the troll and the dragon are four.
+- A distraction's ninety minutes run from the last time that you caused it.
+- CAST is refused for the first of these: they aren't here, they aren't able, they've resigned, no
+  scene to come has the part, or they're already your choice for it.
+- THROW is refused for the first of these: you aren't carrying them, they take up more than one
+  unit, they're a friend with legs, or there's no road that way.
+- A friend who resigns is held already, so they don't go to the inn, however soon you dismiss them.
+
+### What you're told
+- A forecast ends the warning when a short scene is announced, or a scene loses its cast, and PLOT
+  shows it too. If a turn changes it, the news gives the new one alone, where it would tell of a
+  recast. It isn't repeated while it holds, or given in the turn in which the curtain rises.
+- The news doesn't give a throw as an exit.
+- A label gives whichever of these apply, in order: "in your arms" or else "your friend", then
+  "distracted until", and then "resigned" or the part that they're cast in.
+- A choice is still listed after they resign, or the part's last scene is over.
